@@ -41,3 +41,34 @@ test "frames don't move a bus-off node's counters" {
   node = Node { transmit_errors: 256, receive_errors: 5 }
   expect node.after_frames(300, each(Outcome.all)).counters() == (256, 5)
 }
+
+fn silenced() -> Node { Node { transmit_errors: 256, receive_errors: 200 } }
+
+test "a node recovers on the last bit of its 128th run, with both counters at zero" {
+  almost = silenced().after_recessive(1407)
+  expect almost.state() == :bus_off and almost.counters() == (256, 200)
+  expect almost.recessive_runs == 127 and almost.bits_to_recover() == 1
+  expect almost.after_recessive(1).state() == :error_active
+  expect almost.after_recessive(1).counters() == (0, 0)
+}
+
+test "runs of ten bits never add up to a recovery" {
+  var node = silenced()
+  for _ in 0..1000 { node = node.after_recessive(10).after_dominant() }
+  expect node == silenced()
+}
+
+test "a frame loses the unfinished run and keeps the complete ones" {
+  node = silenced().after_recessive(32).after_frame(each(Outcome.all))
+  expect node.recessive_runs == 2 and node.recessive_bits == 0
+}
+
+test "a quiet bus does nothing for a node that is only passive" {
+  node = Node { transmit_errors: 255, receive_errors: 200 }
+  expect node.after_recessive(1 << 56) == node
+}
+
+test "a second recovery needs all 128 runs again" {
+  node = silenced().after_recessive(5000).after_frames(32, :transmit_error)
+  expect node.bits_to_recover() == 1408
+}
