@@ -1,0 +1,92 @@
+// The trace format, in which each line records one event on the bus. README.md describes it.
+
+const name_characters = ascii_set_where(c => c.is_letter() or c.is_digit() or c is '_' | '-' | '.')
+
+// The content is whatever the recorder wrote to tell this frame from others.
+pub data Frame { sender: Text, content: Text, errors_at: Set<Text> = Set() }
+
+// A stretch of bits has its length.
+internal type Event = frame(Frame) | recessive(Size) | dominant(Size)
+
+// What's wrong with a line. A case that holds text has the word that's at fault.
+pub type Mistake =
+  | not_text
+  | unknown_event(Text)
+  | incomplete
+  | bad_name(Text)
+  | bad_count(Text)
+  | unexpected(Text)
+
+pub data BadLine { line: Size, mistake: Mistake }
+
+BadLine is Shown {
+  fn text(self) -> LogLine {
+    match @mistake {
+      :not_text => "line {@line}: it has a control character, or isn't UTF-8"
+      :unknown_event(word) => "line {@line}: expected frame, recessive or dominant, not {word}"
+      :incomplete => "line {@line}: it ends too soon"
+      :bad_name(word) => "line {@line}: {word} isn't a name of ASCII letters, digits, _, - and ."
+      :bad_count(word) => "line {@line}: {word} isn't a number of bits from 0 to 2^56"
+      :unexpected(word) => "line {@line}: didn't expect {word}"
+    }
+  }
+}
+
+// Reads the line with this number, which counts from 1. Returns none for a blank line or a comment.
+internal fn parse_line(bytes: [u8], line: Size) -> Event? fails BadLine {
+  parse_words(words_of(bytes, is_first: line == 1)) catch mistake { fail BadLine { line, mistake } }
+}
+
+// Returns the words that come before any comment.
+fn words_of(bytes: [u8], is_first: Bool) -> List<Str> fails Mistake {
+  whole = bytes.utf8() else fail :not_text
+  text = if is_first { whole.trim_prefix("\u{feff}") } else { whole }
+
+  // A lone CR could hide the next event in a comment, and an escape could garble a printed
+  // timeline.
+  if text.chars.any(c => c != '\t' and c.is_unsafe_to_print()) { fail :not_text }
+
+  var words = List<Str>()
+  for word in text.words() {
+    if word.starts_with("#") { break }
+    words.push(word)
+  }
+
+  words
+}
+
+fn parse_words(words: [Str]) -> Event? fails Mistake {
+  match try words.first() {
+    "frame" => :frame(parse_frame(words[1..]))
+    "recessive" => :recessive(parse_count(words[1..]))
+    "dominant" => :dominant(parse_count(words[1..]))
+    else => fail :unknown_event(words[0])
+  }
+}
+
+fn parse_frame(words: [Str]) -> Frame fails Mistake {
+  [sender, content, ..] = words else fail :incomplete
+  Frame { sender: parse_name(sender), content, errors_at: parse_errors(words[2..]) }
+}
+
+fn parse_errors(words: [Str]) -> Set<Text> fails Mistake {
+  var names = Set<Text>()
+  keyword = words.first() else return names
+  if keyword != "errors" { fail :unexpected(keyword) }
+  if words.size == 1 { fail :incomplete }
+  for word in words[1..] { names.add(parse_name(word)) }
+  names
+}
+
+// Nodes aren't declared, so without this check "brake,dash" would pass for one new node.
+fn parse_name(word: Str) -> Text fails Mistake {
+  if not word.bytes.all(c => name_characters.has(c)) { fail :bad_name(word) }
+  word
+}
+
+fn parse_count(words: [Str]) -> Size fails Mistake {
+  word = words.first() else fail :incomplete
+  if words.get(1) is some(extra) { fail :unexpected(extra) }
+  number = word.bytes.parse_digits(10) else fail :bad_count(word)
+  Size.of(number) else fail :bad_count(word)
+}

@@ -1,0 +1,51 @@
+fn event_in(text: Str) -> Event? { parse_line(text, 1) }
+
+fn mistake_in(bytes: [u8]) -> Mistake? {
+  _ = parse_line(bytes, 2) catch bad { return bad.mistake }
+  none
+}
+
+test event_in {
+  "recessive 11"                => :recessive(11)
+  "recessive 72057594037927936" => :recessive(72_057_594_037_927_936)
+  "dominant 6 # an error flag"  => :dominant(6)
+  "\u{feff}dominant 0"          => :dominant(0)
+  "# frame brake 1"             => none
+  "  "                          => none
+}
+
+test "a frame has a sender and a word of content" {
+  expect event_in("frame brake 120#0A") == :frame(Frame { sender: "brake", content: "120#0A" })
+  expect event_in("\tframe  E_2.a-b  größe ")
+    == :frame(Frame { sender: "E_2.a-b", content: "größe" })
+}
+
+test "a frame lists each node that had an error once" {
+  frame = Frame { sender: "brake", content: "1", errors_at: Set.of(["brake", "dash"]) }
+  expect event_in("frame brake 1 errors dash brake dash # not engine") == :frame(frame)
+}
+
+test mistake_in {
+  "fram brake 1"                    => :unknown_event("fram")
+  "frame"                           => :incomplete
+  "frame brake"                     => :incomplete
+  "frame brake 1 errors"            => :incomplete
+  "frame brake 1 error dash"        => :unexpected("error")
+  "frame brake errors dash"         => :unexpected("dash")
+  "frame brake: 1"                  => :bad_name("brake:")
+  "frame brake 1 errors brake,dash" => :bad_name("brake,dash")
+  "recessive"                       => :incomplete
+  "recessive 11 12"                 => :unexpected("12")
+  "recessive -1"                    => :bad_count("-1")
+  "dominant 1.5"                    => :bad_count("1.5")
+  "recessive 72057594037927937"     => :bad_count("72057594037927937")
+  "recessive 99999999999999999999"  => :bad_count("99999999999999999999")
+  "# a comment\rframe brake 1"      => :not_text
+  "frame brake \u{1b}[2J"           => :not_text
+  [0xff]                            => :not_text
+}
+
+test "a message gives the line and the word at fault" {
+  bad = BadLine { line: 7, mistake: :unknown_event("fram") }
+  expect "{bad}" == "line 7: expected frame, recessive or dominant, not fram"
+}
