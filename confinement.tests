@@ -1,0 +1,75 @@
+// Lines that take a node from zero to bus-off.
+fn silence(name: Str) -> Text { "frame {name} 1 errors {name}\n".repeat(32) }
+
+fn steps(replayed: Timeline) -> List<Text> {
+  replayed.changes.map(change => "{change.line} {change.node} {change.to.title}")
+}
+
+fn counters(replayed: Timeline, name: Str) -> (Int, Int)? {
+  found = try replayed.nodes.get(name)
+  (found.transmit_errors, found.receive_errors)
+}
+
+test "an empty trace has no nodes and no changes" {
+  replayed = replay_text(each("", "\n# nothing happened\r\n", "recessive 5000\ndominant 1"))
+  expect replayed.changes.is_empty() and replayed.nodes.is_empty()
+}
+
+test "a change has the frame that caused it, and the counters that it left" {
+  text = "frame dash 1 errors brake\n".repeat(3) + "frame brake 2 errors brake\n".repeat(15)
+  replayed = replay_text(text + "# The last straw:\nframe brake 3 errors brake dash")
+  expect replayed.changes == [
+    Change {
+      line: 20,
+      node: "brake",
+      from: :error_active,
+      to: :error_passive,
+      transmit_errors: 128,
+      receive_errors: 3,
+      cause: :frame(Frame { sender: "brake", content: "3", errors_at: Set.of(["brake", "dash"]) }),
+    },
+  ]
+}
+
+test "a node goes passive, then bus-off, and recovers at its 1,408th bit" {
+  replayed = replay_text(silence("brake") + "recessive 1400\nrecessive 7\nrecessive 50")
+  expect steps(replayed) == ["16 brake error-passive", "32 brake bus-off", "35 brake error-active"]
+  expect replayed.changes[2].cause == :recovery(1)
+  expect counters(replayed, "brake") == (0, 0)
+}
+
+test "a listener goes passive, and one good frame makes it active again" {
+  replayed = replay_text("frame engine 1 errors dash\n".repeat(128) + "frame engine 2")
+  expect steps(replayed) == ["128 dash error-passive", "129 dash error-active"]
+  expect counters(replayed, "dash") == (0, 127) and counters(replayed, "engine") == (0, 0)
+}
+
+test "receive errors never take a node off the bus" {
+  replayed = replay_text("frame engine 1 errors dash\n".repeat(1000))
+  expect steps(replayed) == ["128 dash error-passive"] and counters(replayed, "dash") == (0, 1000)
+}
+
+test "a dominant bit or a frame breaks a run" {
+  gap = each("dominant 1", "frame engine 1")
+  replayed = replay_text(silence("brake") + "recessive 1407\n{gap}\nrecessive 20")
+  expect replayed.changes[2].cause == :recovery(11)
+}
+
+test "a stretch of no dominant bits breaks nothing" {
+  replayed = replay_text(silence("brake") + "recessive 1407\ndominant 0\nrecessive 20")
+  expect replayed.changes[2].cause == :recovery(1)
+}
+
+test "nodes that recover in one stretch are listed in the order that they came back" {
+  text = "frame brake 1\n" + silence("dash") + "recessive 22\n" + silence("brake")
+  recoveries = replay_text(text + "recessive 9000").changes[4..]
+  expect recoveries.map(change => change.node) == ["dash", "brake"]
+  expect recoveries.map(change => change.cause) == [:recovery(1386), :recovery(1408)]
+}
+
+test "a bad line is reported by its number" {
+  expect replay_text("frame a 1\n\nframe a\nnonsense") fails BadLine {
+    line: 3,
+    mistake: :incomplete,
+  }
+}

@@ -1,0 +1,95 @@
+// Shows each event of a trace to every node, and keeps the changes of state that follow.
+import ./node { Node, Outcome, State }
+import ./trace { Event, Frame }
+
+// No frame causes a recovery. Its number says which of the line's bits, counting from 1, completed
+// the 128th run.
+pub type Cause = frame(Frame) | recovery(Int)
+
+// The counters are as the change left them.
+pub data Change {
+  line: Size,
+  node: Text,
+  from: State,
+  to: State,
+  transmit_errors: Int,
+  receive_errors: Int,
+  cause: Cause,
+}
+
+pub type Timeline {
+  pub readonly changes: List<Change> = [],      // oldest first
+  pub readonly nodes: Map<Text, Node> = Map(),  // each node as the trace left it
+}
+
+Timeline is Equal
+
+internal fn Timeline.new() -> Timeline { Timeline {} }
+
+internal fn Timeline.record(edit self, line: Size, event: Event) {
+  if event is :frame(frame) { @add_nodes_of(frame) }
+  @advance(line, event)
+}
+
+// A node can join when it's first named, since the successes that it had before that would have
+// left its counters at zero.
+fn Timeline.add_nodes_of(edit self, frame: Frame) {
+  _ = @nodes.get_or_insert(frame.sender, Node())
+  for name in frame.errors_at { _ = @nodes.get_or_insert(name, Node()) }
+}
+
+fn Timeline.advance(edit self, line: Size, event: Event) {
+  var changes = List<Change>()
+  for name, edit node in @nodes {
+    after = node_after(node, name, event)
+    if after.state() != node.state() {
+      changes.push(Change {
+        line,
+        node: name,
+        from: node.state(),
+        to: after.state(),
+        transmit_errors: after.transmit_errors,
+        receive_errors: after.receive_errors,
+        cause: cause_of_change(node, event),
+      })
+    }
+
+    node = after
+  }
+
+  // Nodes can recover at different bits of one stretch.
+  changes.sort_by(change => change.bit())
+  @changes.append(changes)
+}
+
+fn node_after(node: Node, name: Str, event: Event) -> Node {
+  match event {
+    :frame(frame) => node.after_frame(outcome_for(name, frame))
+    :recessive(bits) => node.after_recessive(bits)
+    :dominant(bits) => if bits > 0 { node.after_dominant() } else { node }
+  }
+}
+
+fn outcome_for(name: Str, frame: Frame) -> Outcome {
+  outcome(is_sender: name == frame.sender, had_error: frame.errors_at.has(name))
+}
+
+table outcome(is_sender: Bool, had_error: Bool) -> Outcome {
+  true  | true  => :transmit_error
+  true  | false => :transmitted
+  false | true  => :receive_error
+  false | false => :received
+}
+
+fn cause_of_change(before: Node, event: Event) -> Cause {
+  if event is :frame(frame) { return :frame(frame) }
+  :recovery(before.bits_to_recover() else panic("bits only change the state of a bus-off node"))
+}
+
+// Where in its line the change happened.
+fn Change.bit(self) -> Int {
+  match @cause {
+    :frame(_) => 0
+    :recovery(bit) => bit
+  }
+}
