@@ -12,6 +12,7 @@ import ./trace
 pub type Timeline = timeline.Timeline
 pub type Change = timeline.Change
 pub type Cause = timeline.Cause
+pub type Conflict = timeline.Conflict
 pub type Node = node.Node
 pub type State = node.State
 pub type Frame = trace.Frame

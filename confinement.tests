@@ -73,3 +73,14 @@ test "a bad line is reported by its number" {
     mistake: :incomplete,
   }
 }
+
+test "a bus-off node that takes part in a frame is a conflict, and its counters stay" {
+  frames = "frame brake 1 errors brake dash\nframe engine 2\nframe engine 3 errors brake dash"
+  replayed = replay_text(silence("brake") + frames)
+  expect replayed.conflicts == [33, 35].map(line => Conflict { line, node: "brake" })
+  expect counters(replayed, "brake") == (256, 0) and counters(replayed, "dash") == (0, 1)
+}
+
+test "neither the frame that silences a node nor one after its recovery is a conflict" {
+  expect replay_text(silence("brake") + "recessive 1408\nframe brake 1").conflicts.is_empty()
+}

@@ -17,8 +17,13 @@ pub data Change {
   cause: Cause,
 }
 
+// The trace has this node sending a frame, or seeing an error in one, while it should be bus-off.
+// Either the node breaks the rules, or the recorder missed something.
+pub data Conflict { line: Size, node: Text }
+
 pub type Timeline {
-  pub readonly changes: List<Change> = [],      // oldest first
+  pub readonly changes: List<Change> = [],  // oldest first
+  pub readonly conflicts: List<Conflict> = [],
   pub readonly nodes: Map<Text, Node> = Map(),  // each node as the trace left it
 }
 
@@ -27,15 +32,22 @@ Timeline is Equal
 internal fn Timeline.new() -> Timeline { Timeline {} }
 
 internal fn Timeline.record(edit self, line: Size, event: Event) {
-  if event is :frame(frame) { @add_nodes_of(frame) }
+  if event is :frame(frame) {
+    @notice(line, frame.sender)
+    for name in frame.errors_at {
+      if name != frame.sender { @notice(line, name) }
+    }
+  }
+
   @advance(line, event)
 }
 
-// A node can join when it's first named, since the successes that it had before that would have
-// left its counters at zero.
-fn Timeline.add_nodes_of(edit self, frame: Frame) {
-  _ = @nodes.get_or_insert(frame.sender, Node())
-  for name in frame.errors_at { _ = @nodes.get_or_insert(name, Node()) }
+// Handles a node that a frame names. A new one can join this late, since the successes that it has
+// had so far would have left its counters at zero.
+fn Timeline.notice(edit self, line: Size, name: Str) {
+  if @nodes.get_or_insert(name, Node()).is_bus_off() {
+    @conflicts.push(Conflict { line, node: name })
+  }
 }
 
 fn Timeline.advance(edit self, line: Size, event: Event) {
