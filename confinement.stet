@@ -5,6 +5,10 @@ pub module
 must be proved
 must only panic explicitly
 
+import grants
+import io
+import streams
+import system
 import ./node
 import ./timeline
 import ./trace
@@ -18,6 +22,64 @@ pub type State = node.State
 pub type Frame = trace.Frame
 pub type BadLine = trace.BadLine
 pub type Mistake = trace.Mistake
+
+// Why a trace couldn't be replayed.
+pub type Problem = unreadable(io.Error) | malformed(BadLine)
+
+Problem is Shown {
+  fn text(self) -> LogLine {
+    match self {
+      :unreadable(error) => "{error}"
+      :malformed(bad) => "{bad}"
+    }
+  }
+}
+
+// What came of one file in a folder.
+pub data Report { name: Text, verdict: Verdict }
+pub type Verdict = replayed(Timeline) | failed(Problem)
+
+// Replays each file that's directly in the folder and isn't hidden, in order of name. A file that
+// can't be replayed gets a report too, so this fails only if the folder can't be listed.
+pub fn replay_folder(folder: grants.Readable) -> List<Report> fails io.Error uses files.read {
+  // This isn't `list`, which fails as a whole if it can't look at one of the files.
+  folder.list_names(".").filter_map(name => report_on(folder, name))
+}
+
+// Returns none for what isn't meant as a trace.
+fn report_on(folder: grants.Readable, name: Str) -> Report? {
+  if name.starts_with(".") { return none }
+  replayed = replay_file(folder, name) catch problem {
+    if problem is :unreadable(error) and error.reason == :is_folder { return none }
+    return Report { name, verdict: :failed(problem) }
+  }
+
+  Report { name, verdict: :replayed(replayed) }
+}
+
+// Replays one file in the folder or below it. It's read in pieces, so it needn't fit in memory.
+pub fn replay_file(folder: grants.Readable, name: Str) -> Timeline fails Problem uses files.read {
+  var replayed = Timeline()
+  each_line(folder, name, (bytes, line) => replay_line(edit replayed, bytes, line)) catch e {
+    match e {
+      io.Error(error) => fail :unreadable(error)
+      BadLine(bad) => fail :malformed(bad)
+      streams.LineTooLong(_) => panic("lines have no limit")
+    }
+  }
+
+  replayed
+}
+
+fn each_line(folder: grants.Readable, name: Str, visit: fn([u8], Size) fails BadLine) {
+  var lines = streams.LineReader.new(system.no_limit), pending = List<u8>()
+  folder.read_with(name, chunk => {
+    pending.extend(chunk)
+    while lines.next_from_buffer(edit pending, ended: false) { visit(lines.line(), lines.number) }
+  })
+
+  while lines.next_from_buffer(edit pending, ended: true) { visit(lines.line(), lines.number) }
+}
 
 // Replays a trace that's already in memory. It fails at the first line that can't be read, since
 // every counter after that would be a guess.

@@ -1,0 +1,75 @@
+import confinement { BadLine, Report, Timeline }
+import grants
+import io
+import system { FakeDisk }
+
+with Fs, Disk, FileInfo, FileControl = FakeDisk.new()
+
+const failed_send = "frame brake 1 errors brake\n"
+
+fn put(name: Str, contents: [u8]) { Fs.files[name] = copy contents }
+
+fn replay_folder() -> List<Report> { confinement.replay_folder(grants.fake_folder().readable) }
+
+fn replay_file(name: Str) -> Timeline {
+  confinement.replay_file(grants.fake_folder().readable, name)
+}
+
+fn replayed(name: Str, text: Str) -> Report {
+  Report { name, verdict: :replayed(confinement.replay_text(text)) }
+}
+
+test "an empty folder has no reports" { expect replay_folder().is_empty() }
+
+test "traces are replayed in order of name, each from a fresh start" {
+  put("b.trace", failed_send.repeat(16))
+  put("a.txt", failed_send.repeat(31))
+  expect replay_folder()
+    == [replayed("a.txt", failed_send.repeat(31)), replayed("b.trace", failed_send.repeat(16))]
+}
+
+test "hidden files and subfolders are left out, but can be asked for by name" {
+  name = each(".draft", "old/a.trace")
+  put(name, failed_send)
+  expect replay_folder().is_empty()
+  expect replay_file(name).nodes.has("brake")
+}
+
+test "a bad trace is reported, and doesn't hide the others" {
+  put("a", concat([failed_send, [0xff]]))
+  put("b", failed_send)
+  put("c", failed_send)
+  Fs.denied.push("b")
+  reports = replay_folder()
+  expect reports.size == 3
+  expect reports[0].verdict == :failed(:malformed(BadLine { line: 2, mistake: :not_text }))
+  expect reports[1].verdict is :failed(:unreadable(error)) and error.reason == :denied
+  expect reports[2] == replayed("c", failed_send)
+}
+
+test "a name can't lead out of the folder" {
+  name = each("../a.trace", "/etc/passwd")
+  expect replay_file(name) fails :unreadable(io.Error { reason: :invalid, .. })
+}
+
+test "a missing file isn't an empty trace" {
+  expect replay_file("a") fails :unreadable(io.Error { reason: :missing, .. })
+}
+
+test "a file of many pieces replays as its text does, with or without a last line ending" {
+  cycle = failed_send.repeat(32) + "# größer {"x".repeat(9000)}\r\nrecessive 1408\r\n"
+  text = "\u{feff}" + cycle.repeat(120) + "frame dash 2 errors dash" + each("", "\n")
+  put("long", text)
+  expect replay_file("long") == confinement.replay_text(text)
+  expect replay_file("long").changes.size == 360 and replay_file("long").nodes.has("dash")
+}
+
+test "a failing disk never makes part of a trace pass for all of it" {
+  text = failed_send.repeat(32)
+  put("a", text)
+  simulate(() => {
+    reports = replay_folder() catch _ { return }
+    expect reports.map(report => report.name) == ["a"]
+    expect reports[0] == replayed("a", text) or reports[0].verdict is :failed(:unreadable(_))
+  })
+}
