@@ -6,7 +6,7 @@ const transmit_error_cost = 8
 const highest_active_count = 127
 const highest_on_bus_count = 255
 const bits_in_run = 11
-const runs_to_recover = 128
+internal const runs_to_recover = 128
 
 pub table State | title: Str {
   error_active  | "error-active"

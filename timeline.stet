@@ -1,6 +1,7 @@
 // Shows each event of a trace to every node, and keeps the changes of state that follow.
 import ./node { Node, Outcome, State }
 import ./trace { Event, Frame }
+import ./wording
 
 // No frame causes a recovery. Its number says which of the line's bits, counting from 1, completed
 // the 128th run.
@@ -28,6 +29,10 @@ pub type Timeline {
 }
 
 Timeline is Equal
+
+Timeline is Shown {
+  fn text(self) -> Text { wording.describe(self) }
+}
 
 internal fn Timeline.new() -> Timeline { Timeline {} }
 
