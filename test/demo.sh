@@ -1,0 +1,43 @@
+#!/bin/sh
+# Runs the built demo on real folders: its samples, odd files, and a long trace.
+set -e
+work=$(mktemp -d)
+trap 'rm -rf "$work"' EXIT
+stet build demo/main.stet -o "$work/demo"
+
+"$work/demo" demo/traces > "$work/out"
+diff test/samples.expected "$work/out"
+
+# A pipe mustn't stall the replay, and a link mustn't lead out of the folder.
+mkdir -p "$work/odd/folder"
+echo 'frame secret 1' > "$work/outside"
+echo 'frame brake 1' > "$work/odd/trace"
+ln -s ../outside "$work/odd/escape"
+ln -s nowhere "$work/odd/missing"
+mkfifo "$work/odd/pipe"
+status=0
+"$work/demo" "$work/odd" > "$work/out" 2> "$work/log" || status=$?
+test "$status" = 1
+diff - "$work/out" <<'END'
+== escape
+not replayed: "escape": access is denied
+== missing
+not replayed: "missing": no such file or folder
+== pipe
+not replayed: "pipe": it's a pipe, a socket or a device that can't be used here
+== trace
+at the end: brake is error-active (tx 0, rx 0)
+END
+
+# A million frames, in which 31,250 times one of 32 nodes goes bus-off and recovers.
+mkdir "$work/long"
+awk 'BEGIN {
+  for (cycle = 0; cycle < 31250; cycle++) {
+    for (i = 0; i < 32; i++) print "frame ecu" cycle % 32, i, "errors ecu" cycle % 32
+    print "recessive 1408"
+  }
+}' > "$work/long/trace"
+"$work/demo" "$work/long" > "$work/out"
+test "$(grep -c -e '-> bus-off (tx 256, rx 0)' "$work/out")" = 31250
+test "$(grep -c 'bus-off -> error-active .* bit 1408$' "$work/out")" = 31250
+test "$(grep -c '^at the end: .* error-active (tx 0, rx 0)$' "$work/out")" = 32
