@@ -44,7 +44,7 @@ internal fn Timeline.record(edit self, line: Size, event: Event) {
     }
   }
 
-  @advance(line, event)
+  @changes.append(advance(edit @nodes, line, event))
 }
 
 // Handles a node that a frame names. A new one can join this late, since the successes that it has
@@ -55,9 +55,26 @@ fn Timeline.notice(edit self, line: Size, name: Str) {
   }
 }
 
-fn Timeline.advance(edit self, line: Size, event: Event) {
+// Shows an event to each node, and returns the changes that it caused, in the order they happened.
+fn advance(edit nodes: Map<Text, Node>, line: Size, event: Event) -> List<Change> {
+  claim every name, node in old nodes { nodes.get(name) == node_after(node, name, event) }
+
+  // A node gets one entry if its state changed, and none if it didn't.
+  claim every name, node in old nodes {
+    result.count(change => change.node == name) == Int(nodes[name].state() != node.state())
+  }
+
+  claim every change in result {
+    (old nodes).get(change.node) is some(before)
+      and nodes.get(change.node) is some(after)
+      and change.line == line
+      and change.describes(before, after, event)
+  }
+
+  claim every i in 1..result.size { result[i - 1].bit() <= result[i].bit() }
+
   var changes = List<Change>()
-  for name, edit node in @nodes {
+  for name, edit node in nodes {
     after = node_after(node, name, event)
     if after.state() != node.state() {
       changes.push(Change {
@@ -76,10 +93,15 @@ fn Timeline.advance(edit self, line: Size, event: Event) {
 
   // Nodes can recover at different bits of one stretch.
   changes.sort_by(change => change.bit())
-  @changes.append(changes)
+  changes
 }
 
 fn node_after(node: Node, name: Str, event: Event) -> Node {
+  // Nothing but a frame that it sent, with an error of its own, silences a node.
+  claim if result.is_bus_off() and not node.is_bus_off() {
+    event is :frame(frame) and frame.sender == name and frame.errors_at.has(name)
+  }
+
   match event {
     :frame(frame) => node.after_frame(outcome_for(name, frame))
     :recessive(bits) => node.after_recessive(bits)
@@ -88,6 +110,9 @@ fn node_after(node: Node, name: Str, event: Event) -> Node {
 }
 
 fn outcome_for(name: Str, frame: Frame) -> Outcome {
+  claim (result is :transmitted | :transmit_error) == (name == frame.sender)
+  claim (result is :transmit_error | :receive_error) == frame.errors_at.has(name)
+
   outcome(is_sender: name == frame.sender, had_error: frame.errors_at.has(name))
 }
 
@@ -109,4 +134,16 @@ fn Change.bit(self) -> Int {
     :frame(_) => 0
     :recovery(bit) => bit
   }
+}
+
+spec fn Change.describes(self, before: Node, after: Node, event: Event) -> Bool {
+  @from == before.state()
+    and @to == after.state()
+    and @transmit_errors == after.transmit_errors
+    and @receive_errors == after.receive_errors
+    and match @cause {
+      :frame(frame) => event is :frame(recorded) and identical(frame, recorded)
+      :recovery(bit) =>
+        event is :recessive(bits) and before.bits_to_recover() == bit and bit <= bits
+    }
 }
