@@ -51,7 +51,11 @@ pub fn Node.state(self) -> State {
   }
 }
 
-pub fn Node.is_bus_off(self) -> Bool { @state() == :bus_off }
+pub fn Node.is_bus_off(self) -> Bool {
+  claim result == (@transmit_errors > 255)
+
+  @state() == :bus_off
+}
 
 internal fn Node.after_frame(self, outcome: Outcome) -> Node {
   spec before = (@transmit_errors, @receive_errors)

@@ -27,6 +27,9 @@ pub type Timeline {
   pub readonly conflicts: List<Conflict> = [],
   pub readonly nodes: Map<Text, Node> = Map(),  // each node as the trace left it
 }
+  // No node goes quiet without an explanation: each is in the state that its latest change gave it.
+  claim every name, node in @nodes { node.state() == latest_state(@changes, name) }
+  claim every change in @changes { @nodes.has(change.node) }
 
 Timeline is Equal
 
@@ -37,6 +40,9 @@ Timeline is Shown {
 internal fn Timeline.new() -> Timeline { Timeline {} }
 
 internal fn Timeline.record(edit self, line: Size, event: Event) {
+  claim @changes.size >= (old @changes).size
+    and identical(@changes[..(old @changes).size], old @changes)
+
   if event is :frame(frame) {
     @notice(line, frame.sender)
     for name in frame.errors_at {
@@ -57,6 +63,7 @@ fn Timeline.notice(edit self, line: Size, name: Str) {
 
 // Shows an event to each node, and returns the changes that it caused, in the order they happened.
 fn advance(edit nodes: Map<Text, Node>, line: Size, event: Event) -> List<Change> {
+  claim every name, _ in nodes { (old nodes).has(name) }
   claim every name, node in old nodes { nodes.get(name) == node_after(node, name, event) }
 
   // A node gets one entry if its state changed, and none if it didn't.
@@ -146,4 +153,8 @@ spec fn Change.describes(self, before: Node, after: Node, event: Event) -> Bool 
       :recovery(bit) =>
         event is :recessive(bits) and before.bits_to_recover() == bit and bit <= bits
     }
+}
+
+spec fn latest_state(changes: [Change], name: Str) -> State {
+  changes.last_where(change => change.node == name)?.to else :error_active
 }
