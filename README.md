@@ -1,3 +1,65 @@
 # confinement
 
-A Stet package that replays traces of a shared two-wire bus, to show why a node went quiet. SPEC.md describes it, and NOTES.md has the rules that it keeps.
+A Stet package that replays traces of a shared two-wire bus, to show why a node went quiet. It tracks each node's transmit and receive error counters, moves it between error-active, error-passive and bus-off, and gives a timeline of those changes with the frame that caused each one.
+
+## Using it
+Add the package to your program with `stet add PATH/TO/THIS/FOLDER bus/confinement`, and put `may use files.read` below its entry in package.stet. It only takes a read-only handle.
+
+```stet
+import bus/confinement
+import grants
+
+fn main() {
+  for report in confinement.replay_folder(grants.readable("traces")) {
+    match report.verdict {
+      :replayed(timeline) => for change in timeline.changes {
+        Console.print("{report.name}:{change.line}: {change.node} is {change.to.title}")
+      }
+      :failed(problem) => Console.print("{report.name}: {problem}")
+    }
+  }
+}
+```
+
+| Call | What it replays |
+|-|-|
+| `replay_folder(folder)` | Each file directly in the folder whose name doesn't begin with a dot, in order of name. A file that can't be read, or has a bad line, gets a report that says so. |
+| `replay_file(folder, name)` | One file in the folder or below it. |
+| `replay_text(text)` | A trace that's already in memory. |
+
+A `Timeline` prints itself as `"{timeline}"`, and has:
+- `changes`, oldest first. Each has its `line`, `node`, `from`, `to`, the counters that it left, and a `cause`, which is `:frame(frame)`, or `:recovery(bit)` with the bit of that line that completed the 128th run.
+- `conflicts`, the lines at which a bus-off node sends or sees an error. Its counters don't move there.
+- `nodes`, each node by name as the trace left it, with its `state()`, its counters and `bits_to_recover()`.
+
+To try the demo, which prints the timelines of any folder:
+
+    stet build demo/main.stet -o tmp/demo
+    tmp/demo demo/traces
+
+## Traces
+A trace is UTF-8 text with one event on each line, in the order they happened. Tab is the only control character that a line may have, and a word that begins with `#` starts a comment.
+
+```text
+frame engine 0C0#1A2B                 # engine sent this, and nobody saw an error
+recessive 11                          # 11 recessive bits in a row
+frame brake 120#0A errors brake dash  # a transmit error at brake, and a receive error at dash
+dominant 6                            # 6 dominant bits outside any frame
+```
+
+A frame has its sender, one word of your choice for what was sent, and the nodes that had an error, if any. It's a success for every other node. Nodes needn't be declared, and their names are made of ASCII letters, digits, `_`, `-` and `.`. A count of bits can be 0 to 2^56.
+
+Only `recessive` lines count toward recovery, so record the gaps between frames. Neighboring ones join up, 22 bits in a row are two runs, and a frame or a dominant bit loses the unfinished run. NOTES.md lists the other choices that the spec left open.
+
+Files are read a line at a time, and the work grows with lines times nodes. Ten million frames among 32 nodes (370 MB) took 6 seconds and under 15 MB of memory.
+
+## What's proved
+- A transmit error adds 8, a receive error adds 1, and a success takes 1 off its own counter, but never below zero. Frames don't move a bus-off node's counters.
+- A node is bus-off exactly when its transmit counter is above 255, and otherwise passive exactly when either counter is above 127.
+- Only a frame that it sent, with an error of its own, takes a node off the bus.
+- Whatever bits and frames a bus-off node sees, it comes back on its 128th complete run of 11 recessive bits and not before, active and with both counters at zero. It doesn't matter how a stretch of recessive bits is cut up.
+- Each event yields one change for each node whose state it changed, with the right states, counters and cause, and yields no others. Earlier changes stay as they were, and every node is in the state that its latest change gave it, or active if it has none.
+
+The compiler also checks that the package uses nothing outside itself but reading files.
+
+Reading the folder, parsing lines, handing each line's event to the right rule, finding conflicts and printing are only tested. The tests include a comparison with a model that goes bit by bit, and a failing disk. That a name or a link can't lead out of the folder is checked at run time, by the handle.
