@@ -38,7 +38,6 @@ internal fn wait_for_recovery(silenced: Node, signals: [Signal]) -> (Node, Size)
   for at, signal in signals {
     invariant node.is_bus_off() and node.recessive_runs == complete_runs(signals[..at])
     invariant node.recessive_bits == trailing_recessive(signals[..at]) % 11
-    invariant every seen in 0..at { complete_runs(signals[..seen]) < 128 }
 
     node = match signal {
       :recessive => node.after_recessive(1)
