@@ -40,12 +40,18 @@ Timeline is Shown {
 internal fn Timeline.new() -> Timeline { Timeline {} }
 
 internal fn Timeline.record(edit self, line: Size, event: Event) {
-  claim @changes.size >= (old @changes).size
-    and identical(@changes[..(old @changes).size], old @changes)
+  spec earlier = (old @changes).size
+
+  // The past stays as it was, and is followed by just what the event caused.
+  claim @changes.size >= earlier and identical(@changes[..earlier], old @changes)
+  claim any advance(_, _, _) returned caused { identical(@changes[earlier..], caused[..]) }
+  claim every name, node in old @nodes { @nodes.get(name) == node_after(node, name, event) }
 
   if event is :frame(frame) {
     @notice(line, frame.sender)
     for name in frame.errors_at {
+      invariant every known, node in old @nodes { @nodes.get(known) == node }
+
       if name != frame.sender { @notice(line, name) }
     }
   }
