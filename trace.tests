@@ -45,7 +45,13 @@ test mistake_in {
   [0xff]                            => :not_text
 }
 
-test "a message gives the line and the word at fault" {
-  bad = BadLine { line: 7, mistake: :unknown_event("fram") }
-  expect "{bad}" == "line 7: expected frame, recessive or dominant, not fram"
+fn message_for(mistake: Mistake) -> Text { "{BadLine { line: 2, mistake }}" }
+
+test message_for {
+  :not_text              => "line 2: it has a control character, or isn't UTF-8"
+  :unknown_event("fram") => "line 2: expected frame, recessive or dominant, not fram"
+  :incomplete            => "line 2: it ends too soon"
+  :bad_name("a,b")       => "line 2: \"a,b\" isn't a name of ASCII letters, digits, _, - and ."
+  :bad_count("-1")       => "line 2: -1 isn't a number of bits from 0 to 2^56"
+  :unexpected("x")       => "line 2: didn't expect x"
 }
