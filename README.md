@@ -3,7 +3,7 @@
 A Stet package that replays traces of a shared two-wire bus, to show why a node went quiet. It tracks each node's transmit and receive error counters, moves it between error-active, error-passive and bus-off, and gives a timeline of those changes with the frame that caused each one.
 
 ## Using it
-Add the package to your program with `stet add PATH/TO/THIS/FOLDER bus/confinement`, and put `may use files.read` below its entry in package.stet. It only takes a read-only handle.
+Add the package with `stet add PATH/TO/THIS/FOLDER bus/confinement`. In your package.stet, put `may use files.read` below the package's entry, and `may read traces` in your program's `limits` block. The package only takes a read-only handle on the folder.
 
 ```stet
 import bus/confinement
