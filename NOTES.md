@@ -24,3 +24,4 @@ SPEC.md leaves these open. Each has the answer that the package gives today.
 - The receive counter has no ceiling, and a success only ever takes 1 off it.
 - A dominant bit or a frame loses the unfinished run, but not the runs that were complete.
 - Changes that happen at the same moment are listed in the order that the trace first named their nodes.
+- The conflicts of one frame are listed in the order that its line names them, so the sender's comes first.

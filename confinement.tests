@@ -50,7 +50,7 @@ test "receive errors never take a node off the bus" {
 }
 
 test "a dominant bit or a frame breaks a run" {
-  gap = each("dominant 1", "frame engine 1")
+  gap = each("dominant 1", "dominant 6", "dominant {1 << 56}", "frame engine 1")
   replayed = replay_text(silence("brake") + "recessive 1407\n{gap}\nrecessive 20")
   expect replayed.changes[2].cause == :recovery(11)
 }
@@ -65,6 +65,29 @@ test "nodes that recover in one stretch are listed in the order that they came b
   recoveries = replay_text(text + "recessive 9000").changes[4..]
   expect recoveries.map(change => change.node) == ["dash", "brake"]
   expect recoveries.map(change => change.cause) == [:recovery(1386), :recovery(1408)]
+}
+
+test "an idle bus brings a node back, however long it's idle" {
+  bits = each(1408, 100_001, 1 << 32, 1 << 56)
+  replayed = replay_text(silence("brake") + "recessive {bits}")
+  expect steps(replayed).last() == "33 brake error-active"
+  expect replayed.changes[2].cause == :recovery(1408)
+}
+
+test "changes at the same moment are in the order that the trace first named their nodes" {
+  errors = "frame engine 2 errors brake dash wiper\n".repeat(128)
+  passive = replay_text("frame dash 1 errors wiper dash\nframe engine 1\n" + errors)
+  expect passive.changes.map(change => change.node) == ["dash", "wiper", "brake"]
+
+  text = "frame dash 1\n" + silence("wiper") + silence("brake") + silence("dash")
+  recoveries = replay_text(text + "recessive 1408").changes[6..]
+  expect recoveries.map(change => change.node) == ["dash", "wiper", "brake"]
+}
+
+test "every node in a long list of errors is counted" {
+  names = List.filled_by(1000, i => "ecu{i}")
+  replayed = replay_text("frame engine 1 errors {names.join(" ")}")
+  expect replayed.nodes.size == 1001 and names.all(name => counters(replayed, name) == (0, 1))
 }
 
 test "a bad line is reported by its number" {

@@ -4,6 +4,9 @@ import confinement { Change, Conflict, Frame, State }
 
 type Name = brake | dash | engine
 
+// Nodes that only `crowd` names.
+const bystanders: List<Text> = List.filled_by(70, i => "ecu{i}")
+
 // Steps come in bursts, or a short list of them would never reach a threshold.
 type Burst = Int where 1 <= it <= 140
 type Stretch = Int where 0 <= it <= 1500
@@ -12,12 +15,14 @@ type Step =
   | frames(Burst, Name, Set<Name>)
   | failed_sends(Burst, Name)
   | recessive(Stretch)
-  | broken_runs(Burst, u8)
-  | dominant(Bool)
+  | idle(Size)
+  | broken_runs(Burst, u8, u8)
+  | dominant(Stretch)
+  | crowd(Burst, Name)
 
 type Steps = List<Step> where it.size <= 20
 
-data ModelNode { name: Name, transmit: Int = 0, receive: Int = 0, runs: Int = 0, in_a_row: Int = 0 }
+data ModelNode { name: Text, transmit: Int = 0, receive: Int = 0, runs: Int = 0, in_a_row: Int = 0 }
 
 fn ModelNode.state(self) -> State {
   if @transmit > 255 { return :bus_off }
@@ -27,7 +32,7 @@ fn ModelNode.state(self) -> State {
 fn ModelNode.change(self, from: State, line: Size, cause: confinement.Cause) -> Change {
   Change {
     line,
-    node: @name.name,
+    node: @name,
     from,
     to: @state(),
     transmit_errors: @transmit,
@@ -36,28 +41,38 @@ fn ModelNode.change(self, from: State, line: Size, cause: confinement.Cause) -> 
   }
 }
 
-// It writes the trace as it goes.
+// It writes the trace as it goes. The nodes that the trace has named come first, in that order.
 data Model {
   nodes: List<ModelNode>,
+  named: Size = 0,
   lines: List<Text> = [],
   changes: List<Change> = [],
   conflicts: List<Conflict> = [],
 }
 
-fn Model.frame(edit self, sender: Name, errors_at: Set<Name>) {
-  names = errors_at.keys().map(name => Text(name.name))
-  frame = Frame { sender: sender.name, content: "id{@lines.size}", errors_at: Set.of(names) }
-  errors = if names.is_empty() { "" } else { "errors {names.join(" ")}" }
-  @lines.push("frame {frame.sender} {frame.content} {errors}")
+fn Model.mention(edit self, name: Str) {
+  at = @nodes.find_where(node => node.name == name) else panic("the model knows every node")
+  if @nodes[at].state() == :bus_off { @conflicts.push(Conflict { line: @lines.size, node: name }) }
+  if at < @named { return }
+  @nodes.swap(at, @named)
+  @named += 1
+}
+
+fn Model.frame(edit self, sender: Str, errors_at: [Text]) {
+  frame = Frame { sender, content: "id{@lines.size}", errors_at: Set.of(errors_at) }
+  errors = if errors_at.is_empty() { "" } else { "errors {errors_at.join(" ")}" }
+  @lines.push("frame {sender} {frame.content} {errors}")
+  @mention(sender)
+  for name in errors_at {
+    if name != sender { @mention(name) }
+  }
+
   for edit node in @nodes {
     from = node.state()
-    has_error = errors_at.has(node.name)
+    has_error = frame.errors_at.has(node.name)
     node.in_a_row = 0
-    if from == :bus_off {
-      if node.name == sender or has_error {
-        @conflicts.push(Conflict { line: @lines.size, node: node.name.name })
-      }
-    } else if node.name == sender {
+    if from == :bus_off { continue }
+    if node.name == sender {
       node.transmit = if has_error { node.transmit + 8 } else { max(node.transmit - 1, 0) }
     } else {
       node.receive = if has_error { node.receive + 1 } else { max(node.receive - 1, 0) }
@@ -70,6 +85,7 @@ fn Model.frame(edit self, sender: Name, errors_at: Set<Name>) {
 fn Model.recessive(edit self, bits: Int) {
   @lines.push("recessive {bits}")
   for bit in 1..=bits {
+    if @nodes.all(node => node.state() != :bus_off) { return }
     for edit node in @nodes {
       if node.state() != :bus_off { continue }
       node.in_a_row += 1
@@ -91,29 +107,32 @@ fn Model.dominant(edit self, bits: Int) {
 
 fn Model.follow(edit self, step: Step) {
   match step {
-    :frames(count, sender, errors_at) => for _ in 0..count { @frame(sender, errors_at) }
-    :failed_sends(count, sender) => for _ in 0..count { @frame(sender, Set.of([sender])) }
-    :recessive(bits) => @recessive(bits)
-    :broken_runs(count, bits) => for _ in 0..count {
-      @recessive(bits % 35)
-      @dominant(1)
+    :frames(count, sender, errors_at) => for _ in 0..count {
+      @frame(sender.name, errors_at.map(name => Text(name.name)))
     }
-    :dominant(has_bits) => @dominant(Int(has_bits))
+    :failed_sends(count, sender) => for _ in 0..count { @frame(sender.name, [sender.name]) }
+    :recessive(bits) => @recessive(bits)
+    :idle(bits) => @recessive(bits)
+    :broken_runs(count, bits, gap) => for _ in 0..count {
+      @recessive(bits % 35)
+      @dominant(gap % 13 + 1)
+    }
+    :dominant(bits) => @dominant(bits)
+    :crowd(count, sender) => for _ in 0..count { @frame(sender.name, bystanders.reversed()) }
   }
 }
 
 fn expect_agreement(steps: [Step]) -> Model {
-  var model = Model { nodes: Name.all.map(name => ModelNode { name }) }
-
-  // Ties are listed in the order that nodes were first named, so this fixes that order.
-  for name in Name.all { model.frame(name, Set()) }
+  names = Name.all.map(name => Text(name.name)) + bystanders
+  var model = Model { nodes: names.map(name => ModelNode { name }) }
   for step in steps { model.follow(step) }
 
   replayed = confinement.replay_text(model.lines.join("\n"))
   expect replayed.changes == model.changes
-  expect replayed.conflicts.sorted_by(each => (each.line, each.node[..])) == model.conflicts
-  for expected in model.nodes {
-    node = replayed.nodes[expected.name.name]
+  expect replayed.conflicts == model.conflicts
+  expect replayed.nodes.keys() == model.nodes[..model.named].map(node => node.name)
+  for expected in model.nodes[..model.named] {
+    node = replayed.nodes[expected.name]
     expect (node.transmit_errors, node.receive_errors) == (expected.transmit, expected.receive)
     expect (node.recessive_runs, node.recessive_bits) == (expected.runs, expected.in_a_row)
   }
@@ -127,10 +146,23 @@ test "the model agrees on a trace that has every kind of change" {
   model = expect_agreement([
     :frames(130, :engine, Set.of([:dash])),
     :failed_sends(40, :engine),
-    :broken_runs(60, 23),
+    :broken_runs(60, 23, 0),
     :frames(32, :brake, Set.of([:brake, :engine])),
     :recessive(1500),
   ])
 
   expect Set.of(model.changes.map(change => (change.from, change.to))).size == 4
+}
+
+test "the model agrees on ties among many nodes that are named late and out of order" {
+  model = expect_agreement([
+    :failed_sends(32, :engine),
+    :crowd(128, :dash),
+    :failed_sends(32, :brake),
+    :frames(1, :brake, Set.of([:engine, :brake])),
+    :idle(1 << 56),
+  ])
+
+  expect model.changes.count(change => change.line == 160) == bystanders.size
+  expect model.changes.count(change => change.cause == :recovery(1408)) == 2
 }
