@@ -3,6 +3,8 @@ import ./node { Node, Outcome, State }
 import ./trace { Event, Frame }
 import ./wording
 
+part proofs/timeline
+
 // No frame causes a recovery. Its number says which of the line's bits, counting from 1, completed
 // the 128th run.
 pub type Cause = frame(Frame) | recovery(Int)
@@ -41,27 +43,52 @@ internal fn Timeline.new() -> Timeline { Timeline {} }
 
 internal fn Timeline.record(edit self, line: Size, event: Event) {
   spec earlier = (old @changes).size
+  spec named = if event is :frame(frame) { names_in(frame) } else { [] }
+
+  // The event reaches every node, even one that it's the first to name. Nodes stay in the order
+  // that they were first named.
+  claim @nodes.keys() == (old @nodes).keys() + named.filter(name => not (old @nodes).has(name))
+  claim every name, node in @nodes {
+    node == node_after(known_or_new(old @nodes, name), name, event)
+  }
 
   // The past stays as it was, and is followed by just what the event caused.
   claim @changes.size >= earlier and identical(@changes[..earlier], old @changes)
-  claim any advance(_, _, _) returned caused { identical(@changes[earlier..], caused[..]) }
-  claim every name, node in old @nodes { @nodes.get(name) == node_after(node, name, event) }
+  claim are_changes_between(@changes[earlier..], old @nodes, @nodes, line, event)
+  claim are_in_order(@changes[earlier..], @nodes)
 
-  if event is :frame(frame) {
-    @notice(line, frame.sender)
-    for name in frame.errors_at {
-      invariant every known, node in old @nodes { @nodes.get(known) == node }
+  // A node has a conflict exactly when a frame names it while it's bus-off.
+  claim @conflicts == old @conflicts + conflicts_among(named, old @nodes, line)
 
-      if name != frame.sender { @notice(line, name) }
+  if event is :frame(frame) { @notice_all(line, frame) }
+  @changes.append(advance(edit @nodes, line, event))
+}
+
+fn Timeline.notice_all(edit self, line: Size, frame: Frame) {
+  claim @has_noticed(old self, line, names_in(frame))
+
+  spec listed = frame.errors_at.keys()
+  @notice(line, frame.sender)
+  for at in 0..frame.errors_at.size {
+    invariant @has_noticed(old self, line, sender_and_others(frame.sender, listed[..at]))
+
+    name = frame.errors_at.key_at(at)
+    spec done = sender_and_others(frame.sender, listed[..at])
+    proof one_more_name(frame.sender, listed, at)
+    if name != frame.sender {
+      spec middle = self
+      prove not done.has(listed[at])
+      @notice(line, name)
+      proof noticing_adds_up(old self, middle, self, line, done, listed[at])
     }
   }
-
-  @changes.append(advance(edit @nodes, line, event))
 }
 
 // Handles a node that a frame names. A new one can join this late, since the successes that it has
 // had so far would have left its counters at zero.
 fn Timeline.notice(edit self, line: Size, name: Str) {
+  claim @has_noticed(old self, line, [name])
+
   if @nodes.get_or_insert(name, Node()).is_bus_off() {
     @conflicts.push(Conflict { line, node: name })
   }
@@ -69,25 +96,29 @@ fn Timeline.notice(edit self, line: Size, name: Str) {
 
 // Shows an event to each node, and returns the changes that it caused, in the order they happened.
 fn advance(edit nodes: Map<Text, Node>, line: Size, event: Event) -> List<Change> {
-  claim every name, _ in nodes { (old nodes).has(name) }
+  claim nodes.keys() == (old nodes).keys()
   claim every name, node in old nodes { nodes.get(name) == node_after(node, name, event) }
-
-  // A node gets one entry if its state changed, and none if it didn't.
-  claim every name, node in old nodes {
-    result.count(change => change.node == name) == Int(nodes[name].state() != node.state())
-  }
-
-  claim every change in result {
-    (old nodes).get(change.node) is some(before)
-      and nodes.get(change.node) is some(after)
-      and change.line == line
-      and change.describes(before, after, event)
-  }
-
-  claim every i in 1..result.size { result[i - 1].bit() <= result[i].bit() }
+  claim are_changes_between(result, old nodes, nodes, line, event)
+  claim are_in_order(result, old nodes)
 
   var changes = List<Change>()
   for name, edit node in nodes {
+    invariant every change in changes {
+      (old nodes).get(change.node) is some(before)
+        and change.line == line
+        and change.describes(before, node_after(before, change.node, event), event)
+    }
+
+    invariant every change in changes {
+      (old nodes).has(change.node) and not _rest.has(change.node)
+    }
+
+    invariant every j in 0..changes.size {
+      every i in 0..j {
+        rank(old nodes, changes[i].node) < rank(old nodes, changes[j].node)
+      }
+    }
+
     after = node_after(node, name, event)
     if after.state() != node.state() {
       changes.push(Change {
@@ -143,9 +174,56 @@ fn cause_of_change(before: Node, event: Event) -> Cause {
 
 // Where in its line the change happened.
 fn Change.bit(self) -> Int {
+  claim if @cause is :recovery(bit) { result == bit } else { result == 0 }
+
   match @cause {
     :frame(_) => 0
     :recovery(bit) => bit
+  }
+}
+
+// The nodes that a frame names, each once and in the order of its line.
+spec fn names_in(frame: Frame) -> [Text] { sender_and_others(frame.sender, frame.errors_at.keys()) }
+
+spec fn sender_and_others(sender: Text, listed: [Text]) -> [Text] {
+  [sender] + listed.filter(name => name != sender)
+}
+
+spec fn known_or_new(nodes: Map<Text, Node>, name: Str) -> Node { nodes.get(name) else Node() }
+
+spec fn conflicts_among(named: [Text], nodes: Map<Text, Node>, line: Size) -> [Conflict] {
+  named
+    .filter(name => known_or_new(nodes, name).is_bus_off())
+    .map(name => Conflict { line, node: name })
+}
+
+// A node has one entry if its state changed, and none if it didn't.
+spec fn are_changes_between(
+  changes: [Change],
+  before: Map<Text, Node>,
+  after: Map<Text, Node>,
+  line: Size,
+  event: Event,
+) -> Bool {
+  (every name, node in after {
+    changes.count(change => change.node == name)
+      == Int(node.state() != known_or_new(before, name).state())
+  })
+    and (every change in changes {
+      after.get(change.node) is some(node)
+        and change.line == line
+        and change.describes(known_or_new(before, change.node), node, event)
+    })
+}
+
+spec fn rank(nodes: Map<Text, Node>, name: Str) -> Int { nodes.position(name) else nodes.size }
+
+// One line's changes go by their bits, and those at the same bit by the order of the nodes.
+spec fn are_in_order(changes: [Change], nodes: Map<Text, Node>) -> Bool {
+  every i in 1..changes.size {
+    changes[i - 1].bit() < changes[i].bit()
+      or (changes[i - 1].bit() == changes[i].bit()
+        and rank(nodes, changes[i - 1].node) < rank(nodes, changes[i].node))
   }
 }
 
