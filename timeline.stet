@@ -1,5 +1,9 @@
 // Shows each event of a trace to every node, and keeps the changes of state that follow.
 import ./node { Node, Outcome, State }
+import ./rules {
+  Expected, Level, complete_runs, ends_128th_run, expected_node, levels_of, stretch,
+  trailing_recessive,
+}
 import ./trace { Event, Frame }
 import ./wording
 
@@ -39,7 +43,12 @@ Timeline is Shown {
   fn text(self) -> Text { wording.describe(self) }
 }
 
-internal fn Timeline.new() -> Timeline { Timeline {} }
+internal fn Timeline.new() -> Timeline {
+  claim result.is_replay_of([])
+  claim result.nodes.is_empty() and result.changes.is_empty() and result.conflicts.is_empty()
+
+  Timeline {}
+}
 
 internal fn Timeline.record(edit self, line: Size, event: Event) {
   spec earlier = (old @changes).size
@@ -57,15 +66,49 @@ internal fn Timeline.record(edit self, line: Size, event: Event) {
   claim are_changes_between(@changes[earlier..], old @nodes, @nodes, line, event)
   claim are_in_order(@changes[earlier..], @nodes)
 
+  // Whatever came before, the nodes keep to the rules.
+  claim every past: List<Event> {
+    if (old self).is_replay_of(past) { @is_replay_of(past + [event]) }
+  } by {
+    one_more_event(old self, self, past, event)
+  }
+
+  // A recovery has the very bit that completed its node's 128th run.
+  claim every past: List<Event> {
+    every change in @changes[earlier..] {
+      if (old self).is_replay_of(past) and change.cause is :recovery(bit) {
+        ends_128th_run(expected_node(change.node, past).seen, bit)
+      }
+    }
+  } by {
+    recovery_bit_is_right(known_or_new(old @nodes, change.node), expected_node(change.node, past))
+  }
+
+  // An idle bus never leaves a node stranded, and no node is silenced for another's fault.
+  claim if event is :recessive(bits) and bits >= 1408 {
+    every _, node in @nodes { not node.is_bus_off() }
+  }
+
+  claim every name, node in @nodes {
+    if node.is_bus_off() and not known_or_new(old @nodes, name).is_bus_off() {
+      is_transmit_error(event, name)
+    }
+  }
+
   // A node has a conflict exactly when a frame names it while it's bus-off.
   claim @conflicts == old @conflicts + conflicts_among(named, old @nodes, line)
 
   if event is :frame(frame) { @notice_all(line, frame) }
   @changes.append(advance(edit @nodes, line, event))
+  prove every name, _ in old @nodes { @nodes.has(name) }
+  prove every name, node in @nodes {
+    follows_rules(known_or_new(old @nodes, name), node, name, event)
+  }
 }
 
 fn Timeline.notice_all(edit self, line: Size, frame: Frame) {
   claim @has_noticed(old self, line, names_in(frame))
+  claim @nodes.has(frame.sender) and every name in frame.errors_at { @nodes.has(name) }
 
   spec listed = frame.errors_at.keys()
   @notice(line, frame.sender)
@@ -98,6 +141,11 @@ fn Timeline.notice(edit self, line: Size, name: Str) {
 fn advance(edit nodes: Map<Text, Node>, line: Size, event: Event) -> List<Change> {
   claim nodes.keys() == (old nodes).keys()
   claim every name, node in old nodes { nodes.get(name) == node_after(node, name, event) }
+  claim every name, node in old nodes { follows_rules(node, nodes[name], name, event) }
+  claim every name, node in old nodes {
+    if nodes[name].is_bus_off() and not node.is_bus_off() { is_transmit_error(event, name) }
+  }
+
   claim are_changes_between(result, old nodes, nodes, line, event)
   claim are_in_order(result, old nodes)
 
@@ -141,10 +189,16 @@ fn advance(edit nodes: Map<Text, Node>, line: Size, event: Event) -> List<Change
 }
 
 fn node_after(node: Node, name: Str, event: Event) -> Node {
-  // Nothing but a frame that it sent, with an error of its own, silences a node.
-  claim if result.is_bus_off() and not node.is_bus_off() {
-    event is :frame(frame) and frame.sender == name and frame.errors_at.has(name)
+  claim follows_rules(node, result, name, event) by {
+    prove every expected: Expected {
+      if agrees(node, expected) { agrees(result, expected.after(name, event)) }
+    } by {
+      runs_after_event(expected.seen, event)
+    }
   }
+
+  // Nothing but a frame that it sent, with an error of its own, silences a node.
+  claim if result.is_bus_off() and not node.is_bus_off() { is_transmit_error(event, name) }
 
   match event {
     :frame(frame) => node.after_frame(outcome_for(name, frame))
@@ -187,6 +241,31 @@ spec fn names_in(frame: Frame) -> [Text] { sender_and_others(frame.sender, frame
 
 spec fn sender_and_others(sender: Text, listed: [Text]) -> [Text] {
   [sender] + listed.filter(name => name != sender)
+}
+
+// Each node is just as the rules say after these events, even if they named it late or not at all.
+internal spec fn Timeline.is_replay_of(self, events: [Event]) -> Bool {
+  every name: Text {
+    agrees(known_or_new(@nodes, name), expected_node(name, events))
+  }
+}
+
+spec fn follows_rules(before: Node, after: Node, name: Str, event: Event) -> Bool {
+  opaque
+  every expected: Expected {
+    if agrees(before, expected) { agrees(after, expected.after(name, event)) }
+  }
+}
+
+spec fn agrees(node: Node, expected: Expected) -> Bool {
+  node.transmit_errors == expected.transmit
+    and node.receive_errors == expected.receive
+    and node.recessive_runs == complete_runs(expected.seen)
+    and node.recessive_bits == trailing_recessive(expected.seen) % 11
+}
+
+spec fn is_transmit_error(event: Event, name: Str) -> Bool {
+  event is :frame(frame) and frame.sender == name and frame.errors_at.has(name)
 }
 
 spec fn known_or_new(nodes: Map<Text, Node>, name: Str) -> Node { nodes.get(name) else Node() }

@@ -47,3 +47,95 @@ proof fn one_more_name(sender: Text, listed: [Text], at: Int) {
     },
   )
 }
+
+proof fn runs_after_recessive(seen: [Level], bits: Int) {
+  require bits >= 0
+
+  claim trailing_recessive(seen + stretch(:recessive, bits)) == trailing_recessive(seen) + bits
+  claim complete_runs(seen + stretch(:recessive, bits))
+    == complete_runs(seen) + (trailing_recessive(seen) % 11 + bits) / 11
+
+  if bits > 0 {
+    runs_after_recessive(seen, bits - 1)
+    runs_after_level(seen + stretch(:recessive, bits - 1), :recessive)
+    prove seen + stretch(:recessive, bits) == (seen + stretch(:recessive, bits - 1)) + [:recessive]
+  }
+}
+
+proof fn runs_after_dominant(seen: [Level], bits: Int) {
+  claim trailing_recessive(seen + stretch(:dominant, bits))
+    == if bits > 0 { 0 } else { trailing_recessive(seen) }
+  claim complete_runs(seen + stretch(:dominant, bits)) == complete_runs(seen)
+
+  if bits > 0 {
+    runs_after_dominant(seen, bits - 1)
+    runs_after_level(seen + stretch(:dominant, bits - 1), :dominant)
+    prove seen + stretch(:dominant, bits) == (seen + stretch(:dominant, bits - 1)) + [:dominant]
+  }
+}
+
+proof fn runs_after_level(seen: [Level], level: Level) {
+  claim trailing_recessive(seen + [level])
+    == if level == :recessive { trailing_recessive(seen) + 1 } else { 0 }
+  claim complete_runs(seen + [level])
+    == complete_runs(seen) + Int(level == :recessive and (trailing_recessive(seen) + 1) % 11 == 0)
+}
+
+proof fn runs_after_event(seen: [Level], event: Event) {
+  spec all = seen + levels_of(event)
+
+  claim match event {
+    :frame(_) => complete_runs(all) == complete_runs(seen) and trailing_recessive(all) == 0
+    :recessive(bits) => trailing_recessive(all) == trailing_recessive(seen) + bits
+      and complete_runs(all) == complete_runs(seen) + (trailing_recessive(seen) % 11 + bits) / 11
+    :dominant(bits) => complete_runs(all) == complete_runs(seen)
+      and trailing_recessive(all) == if bits > 0 { 0 } else { trailing_recessive(seen) }
+  }
+
+  match event {
+    :frame(_) => runs_after_level(seen, :dominant)
+    :recessive(bits) => runs_after_recessive(seen, bits)
+    :dominant(bits) => runs_after_dominant(seen, bits)
+  }
+}
+
+proof fn one_more_event(before: Timeline, after: Timeline, past: [Event], event: Event) {
+  require every name, _ in before.nodes { after.nodes.has(name) }
+  require if event is :frame(frame) {
+    after.nodes.has(frame.sender) and every name in frame.errors_at { after.nodes.has(name) }
+  }
+
+  require every name, node in after.nodes {
+    follows_rules(known_or_new(before.nodes, name), node, name, event)
+  }
+
+  claim if before.is_replay_of(past) { after.is_replay_of(past + [event]) }
+
+  if before.is_replay_of(past) {
+    prove every name: Text {
+      agrees(known_or_new(after.nodes, name), expected_node(name, past + [event]))
+    } by {
+      prove identical(
+        expected_node(name, past + [event]),
+        expected_node(name, past).after(name, event),
+      )
+      prove agrees(known_or_new(before.nodes, name), expected_node(name, past))
+      if after.nodes.get(name) is some(node) {
+        prove agrees(node, expected_node(name, past).after(name, event))
+      } else {
+        prove agrees(Node(), expected_node(name, past).after(name, event))
+      }
+    }
+  }
+}
+
+proof fn recovery_bit_is_right(node: Node, expected: Expected) {
+  claim if agrees(node, expected) and node.bits_to_recover() is some(bit) {
+    ends_128th_run(expected.seen, bit)
+  }
+
+  if node.bits_to_recover() is some(bit) {
+    runs_after_recessive(expected.seen, bit - 1)
+    runs_after_recessive(expected.seen, bit)
+  }
+}
