@@ -84,11 +84,54 @@ fn each_line(folder: grants.Readable, name: Str, visit: fn([u8], Size) fails Bad
 // Replays a trace that's already in memory. It fails at the first line that can't be read, since
 // every counter after that would be a guess.
 pub fn replay_text(text: Str) -> Timeline fails BadLine {
+  spec lines = text.lines()
+
+  // Every line is replayed once, in order and under its own number.
+  claim before replay_line(_, bytes, line) {
+    line == replay_line.calls.size + 1
+      and lines.get(line - 1) is some(wanted)
+      and bytes == wanted.bytes
+  }
+
+  claim if succeeds { replay_line.calls.size == lines.size }
+  claim fails == (replay_line failed _)
+  claim if succeeds { result.is_replay_of(events_in(lines)) }
+
   var replayed = Timeline()
-  for index, line in text.lines() { replay_line(edit replayed, line, index + 1) }
+  for index, line in text.lines() {
+    invariant replay_line.calls.size == index
+    invariant replayed.is_replay_of(events_in(lines[..index]))
+
+    replay_line(edit replayed, line, index + 1)
+  }
+
   replayed
 }
 
 fn replay_line(edit replayed: Timeline, bytes: [u8], line: Size) fails BadLine {
+  claim before trace.parse_line(parsed, number) { parsed == bytes and number == line }
+  claim before Timeline.record(_, number, event) {
+    number == line and last trace.parse_line returned some(parsed) and identical(parsed, event)
+  }
+
+  claim trace.parse_line.calls.size == 1
+  claim fails == (trace.parse_line failed _)
+  claim Timeline.record.calls.size == Int(trace.parse_line returned some(_))
+  claim every past: List<trace.Event> {
+    if succeeds and (old replayed).is_replay_of(past) {
+      replayed.is_replay_of(past + event_on(bytes, line))
+    }
+  }
+
   if trace.parse_line(bytes, line) is some(event) { replayed.record(line, event) }
+}
+
+spec fn event_on(bytes: [u8], line: Size) -> [trace.Event] {
+  if trace.parse_line(bytes, line) returns some(event) { [event] } else { [] }
+}
+
+spec fn events_in(lines: [Str]) -> [trace.Event] {
+  last = lines.last() else return []
+  number = Size.of(lines.size) else return []
+  events_in(lines[..lines.size - 1]) + event_on(last, number)
 }
