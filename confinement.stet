@@ -42,12 +42,45 @@ pub type Verdict = replayed(Timeline) | failed(Problem)
 // Replays each file that's directly in the folder and isn't hidden, in order of name. A file that
 // can't be replayed gets a report too, so this fails only if the folder can't be listed.
 pub fn replay_folder(folder: grants.Readable) -> List<Report> fails io.Error uses files.read {
+  claim never uses files except [grants.Readable.list_names, replay_file]
+
+  // No trace hides another, and each file that's listed is accounted for.
+  claim fails == (grants.Readable.list_names failed _)
+  claim before grants.Readable.list_names(_, listed) { listed == "." }
+  claim if succeeds {
+    any grants.Readable.list_names(_, _) returned listed {
+      every name in listed {
+        result.any(report => report.name == name) or report_on(name: name) returned none
+      }
+    }
+  }
+
   // This isn't `list`, which fails as a whole if it can't look at one of the files.
-  folder.list_names(".").filter_map(name => report_on(folder, name))
+  names = folder.list_names(".")
+  var reports = List<Report>()
+  for at, name in names {
+    invariant every done in names[..at] {
+      reports.any(report => report.name == done) or report_on(name: done) returned none
+    }
+
+    if report_on(folder, name) is some(report) { reports.push(report) }
+  }
+
+  reports
 }
 
 // Returns none for what isn't meant as a trace.
 fn report_on(folder: grants.Readable, name: Str) -> Report? {
+  claim before replay_file(_, asked) { asked == name }
+  claim if result is some(report) {
+    report.name == name and match report.verdict {
+      :replayed(reported) => last replay_file returned whole and identical(whole, reported)
+      :failed(_) => replay_file failed _
+    }
+  } else {
+    name.starts_with(".") or replay_file failed :unreadable(io.Error { reason: :is_folder, .. })
+  }
+
   if name.starts_with(".") { return none }
   replayed = replay_file(folder, name) catch problem {
     if problem is :unreadable(error) and error.reason == :is_folder { return none }
@@ -59,6 +92,12 @@ fn report_on(folder: grants.Readable, name: Str) -> Report? {
 
 // Replays one file in the folder or below it. It's read in pieces, so it needn't fit in memory.
 pub fn replay_file(folder: grants.Readable, name: Str) -> Timeline fails Problem uses files.read {
+  claim never uses files except [grants.Readable.read_with]
+  claim before grants.Readable.read_with(_, asked, _) { asked == name }
+
+  // Part of a trace never passes for all of it, and a good one isn't refused.
+  claim succeeds == (grants.Readable.read_with returned _ and not (replay_line failed _))
+
   var replayed = Timeline()
   each_line(folder, name, (bytes, line) => replay_line(edit replayed, bytes, line)) catch e {
     match e {
