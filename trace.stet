@@ -40,7 +40,7 @@ internal fn parse_line(bytes: [u8], line: Size) -> Event? fails BadLine {
 // Returns the words that come before any comment.
 fn words_of(bytes: [u8], is_first: Bool) -> List<Str> fails Mistake {
   whole = bytes.utf8() else fail :not_text
-  text = if is_first { whole.trim_prefix("\u{feff}") } else { whole }
+  text = if is_first { without_byte_order_marks(whole) } else { whole }
 
   // A lone CR could hide the next event in a comment, and an escape could garble a printed
   // timeline.
@@ -53,6 +53,19 @@ fn words_of(bytes: [u8], is_first: Bool) -> List<Str> fails Mistake {
   }
 
   words
+}
+
+// This drops them all, since a text has already lost one when it's cut into lines and a file
+// hasn't.
+fn without_byte_order_marks(line: Str) -> Str {
+  var rest = line
+  while rest.strip_prefix("\u{feff}") is some(after) {
+    decreases rest.size
+
+    rest = after
+  }
+
+  rest
 }
 
 fn parse_words(words: [Str]) -> Event? fails Mistake {

@@ -73,3 +73,67 @@ test "a failing disk never makes part of a trace pass for all of it" {
     expect reports[0] == replayed("a", text) or reports[0].verdict is :failed(:unreadable(_))
   })
 }
+
+test "a disk that fails anywhere in a long trace is reported" {
+  text = "frame dash 1 # {"x".repeat(9000)}\n".repeat(120) + failed_send.repeat(32)
+  put("a", text)
+
+  // Each call fails in its turn, until the replay ends before it gets to the one that would.
+  for good_calls in 0..1000 {
+    Fs.failing_calls = [good_calls]
+    whole = replay_file("a") catch problem {
+      expect problem is :unreadable(_)
+      continue
+    }
+
+    expect whole == confinement.replay_text(text)
+    if not Fs.failing_calls.is_empty() {
+      expect good_calls > 4
+      return
+    }
+  }
+
+  panic("the file was never read to its end")
+}
+
+test "every file of a large folder gets its own report" {
+  names = List.filled_by(300, i => i.zero_pad(3))
+  for name in names { put(name, "frame ecu{name} 1") }
+  expect replay_folder() == names.map(name => replayed(name, "frame ecu{name} 1"))
+}
+
+test "a bad line far into a file is reported by its number, even if it's the last and unfinished" {
+  put("a", "recessive 11\n".repeat(100_000) + "frame brake 1 errors" + each("", "\n"))
+  expect replay_file("a") fails :malformed(BadLine { line: 100_001, mistake: :incomplete })
+}
+
+test "a problem says what went wrong" {
+  put("a", "\nframe")
+  put("b", failed_send)
+  Fs.denied.push("b")
+  problems = replay_folder().map(report => match report.verdict {
+    :failed(problem) => "{problem}"
+    :replayed(_) => "none"
+  })
+
+  expect problems == ["line 2: it ends too soon", "\"b\": access is denied"]
+}
+
+// What a file and a text could disagree on: where lines end, and what's dropped from them.
+const pieces: List<Text> = ["frame brake 1 errors brake", "\n", "\r", "\u{feff}", " #", "\u{2028}"]
+
+test "every short file replays as its text does, or is refused as that is" {
+  text = List.filled_by(4, _ => each([""] + pieces)).join("")
+  put("a", text)
+  from_text = confinement.replay_text(text) catch bad {
+    expect replay_folder() == [Report { name: "a", verdict: :failed(:malformed(bad)) }]
+    return
+  }
+
+  expect replay_file("a") == from_text
+}
+
+test "a file may begin with more than one byte order mark, as a text may" {
+  put("a", "\u{feff}\u{feff}" + failed_send)
+  expect replay_file("a") == confinement.replay_text(failed_send)
+}
