@@ -69,6 +69,11 @@ fn without_byte_order_marks(line: Str) -> Str {
 }
 
 fn parse_words(words: [Str]) -> Event? fails Mistake {
+  // No line is skipped, or taken for an event that it doesn't spell.
+  claim if succeeds {
+    if result is some(event) { spells(words, event) } else { words.is_empty() }
+  }
+
   match try words.first() {
     "frame" => :frame(parse_frame(words[1..]))
     "recessive" => :recessive(parse_count(words[1..]))
@@ -83,6 +88,8 @@ fn parse_frame(words: [Str]) -> Frame fails Mistake {
 }
 
 fn parse_errors(words: [Str]) -> Set<Text> fails Mistake {
+  claim if succeeds { lists_errors(words, result) }
+
   var names = Set<Text>()
   keyword = words.first() else return names
   if keyword != "errors" { fail :unexpected(keyword) }
@@ -102,4 +109,27 @@ fn parse_count(words: [Str]) -> Size fails Mistake {
   if words.get(1) is some(extra) { fail :unexpected(extra) }
   number = word.bytes.parse_digits(10) else fail :bad_count(word)
   Size.of(number) else fail :bad_count(word)
+}
+
+spec fn spells(words: [Str], event: Event) -> Bool {
+  match event {
+    :frame(frame) => words.size >= 3
+      and words[0] == "frame"
+      and words[1] == frame.sender
+      and words[2] == frame.content
+      and lists_errors(words[3..], frame.errors_at)
+    :recessive(bits) =>
+      words.size == 2 and words[0] == "recessive" and words[1].bytes.parse_digits(10) == bits
+    :dominant(bits) =>
+      words.size == 2 and words[0] == "dominant" and words[1].bytes.parse_digits(10) == bits
+  }
+}
+
+spec fn lists_errors(words: [Str], names: Set<Text>) -> Bool {
+  if words.is_empty() { return names.is_empty() }
+  words[0] == "errors"
+    and (every word in words[1..] { names.has(word) })
+    and (every name in names {
+      any word in words[1..] { word == name }
+    })
 }

@@ -55,3 +55,55 @@ test message_for {
   :bad_count("-1")       => "line 2: -1 isn't a number of bits from 0 to 2^56"
   :unexpected("x")       => "line 2: didn't expect x"
 }
+
+type Blank = space | tab | several
+type Ending = plain | blanks | comment
+
+// Writes words as a recorder might.
+fn line_of(words: [Text], blank: Blank, ending: Ending) -> Text {
+  gap = [" ", "\t", " \t  "][Int(blank)]
+  words.join(gap) + ["", gap, "{gap}#errors ecu999 # 7"][Int(ending)]
+}
+
+test "any stretch reads back" (bits: Size, blank: Blank, ending: Ending) {
+  expect event_in(line_of(["recessive", "{bits}"], blank, ending)) == :recessive(bits)
+  expect event_in(line_of(["dominant", "{bits}"], blank, ending)) == :dominant(bits)
+}
+
+test "any frame reads back, with its errors in order" (
+  sender: u8,
+  content: u64,
+  errors_at: Set<u8>,
+  blank: Blank,
+  ending: Ending,
+) {
+  names = errors_at.map(number => "ecu{number}")
+  var words: List<Text> = ["frame", "ecu{sender}", "0C0#{content}"]
+  if not names.is_empty() { words += ["errors"] + names }
+  expect event_in(line_of(words, blank, ending)) is some(:frame(frame))
+    and frame.sender == words[1]
+    and frame.content == words[2]
+    and frame.errors_at.keys() == names
+}
+
+test "a name can have just the bytes that README.md lists" {
+  allowed = "abcdefghijklmnopqrstuvwxyzABCDEFGHIJKLMNOPQRSTUVWXYZ0123456789_-."
+  start = each("frame a", "frame brake 1 errors dash a")
+  for byte in 0..=255 {
+    if byte == ' ' or byte == '\t' { continue }
+    mistake = mistake_in(concat([start, [u8(byte)], "z x"]))
+    expect (mistake is none) == allowed.bytes.has(u8(byte))
+  }
+}
+
+test "tab is the only control character that a line may have, even in a comment" {
+  for code in 0..=0xff {
+    is_control = code < 0x20 or 0x7f <= code < 0xa0
+    mistake = mistake_in("dominant 1 # {Char(u8(code))}")
+    expect mistake == if is_control and code != '\t' { Mistake.not_text } else { none }
+  }
+}
+
+test "a byte order mark is only dropped from the first line" {
+  expect mistake_in("\u{feff}dominant 0") == :unknown_event("\u{feff}dominant")
+}
