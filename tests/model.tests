@@ -122,6 +122,31 @@ fn Model.follow(edit self, step: Step) {
   }
 }
 
+// A line's conflicts are printed before its changes.
+fn Model.starts_of_printed_lines(self) -> List<Text> {
+  conflicts = @conflicts.group_by(conflict => conflict.line)
+  changes = @changes.group_by(change => change.line)
+  var starts = List<Text>()
+  for line in 1..=@lines.size {
+    for conflict in conflicts.get(line) else [] {
+      starts.push("line {line}: conflict: {conflict.node} ")
+    }
+
+    for change in changes.get(line) else [] {
+      counters = "(tx {change.transmit_errors}, rx {change.receive_errors})"
+      starts.push("line {line}: {change.node} {change.from.title} -> {change.to.title} {counters}")
+    }
+  }
+
+  for node in @nodes[..@named] {
+    starts.push(
+      "at the end: {node.name} is {node.state().title} (tx {node.transmit}, rx {node.receive})"
+    )
+  }
+
+  starts
+}
+
 fn expect_agreement(steps: [Step]) -> Model {
   names = Name.all.map(name => Text(name.name)) + bystanders
   var model = Model { nodes: names.map(name => ModelNode { name }) }
@@ -137,6 +162,10 @@ fn expect_agreement(steps: [Step]) -> Model {
     expect (node.recessive_runs, node.recessive_bits) == (expected.runs, expected.in_a_row)
   }
 
+  printed = "{replayed}"
+  starts = model.starts_of_printed_lines()
+  expect printed.lines().size == starts.size
+  for at, line in printed.lines() { expect line.starts_with(starts[at]) }
   model
 }
 

@@ -20,3 +20,14 @@ test "a good frame is printed without a list of errors" {
   expected = "line 17: brake error-passive -> error-active (tx 127, rx 0) on frame 2 from brake"
   expect "{replayed}".lines()[1] == expected
 }
+
+test "a frame's conflicts are printed before its changes, and ties stay in their order" {
+  silence = "frame door 1 errors door\n".repeat(32)
+  text =
+    silence + "frame engine 2 errors wiper dash\n".repeat(127) + "frame door 3 errors dash wiper"
+  expect "{confinement.replay_text(text)}".lines()[2..5] == [
+    "line 160: conflict: door takes part in a frame while bus-off",
+    "line 160: wiper error-active -> error-passive (tx 0, rx 128) on frame 3 from door, with errors at dash, wiper",
+    "line 160: dash error-active -> error-passive (tx 0, rx 128) on frame 3 from door, with errors at dash, wiper",
+  ]
+}
