@@ -138,6 +138,7 @@ pub fn replay_text(text: Str) -> Timeline fails BadLine {
 
   var replayed = Timeline()
   for index, line in text.lines() {
+    // The timeline so far is the replay of the lines so far.
     invariant replay_line.calls.size == index
     invariant replayed.is_replay_of(events_in(lines[..index]))
 

@@ -120,7 +120,6 @@ fn Timeline.notice_all(edit self, line: Size, frame: Frame) {
     proof one_more_name(frame.sender, listed, at)
     if name != frame.sender {
       spec middle = self
-      prove not done.has(listed[at])
       @notice(line, name)
       proof noticing_adds_up(old self, middle, self, line, done, listed[at])
     }

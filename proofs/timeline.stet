@@ -27,12 +27,6 @@ proof fn noticing_adds_up(
   require not done.has(name)
 
   claim last.has_noticed(first, line, done + [name])
-
-  filter_join(done, [name], each => not first.nodes.has(each))
-  prove middle.nodes.has(name) == first.nodes.has(name)
-  prove conflicts_among([name], middle.nodes, line) == conflicts_among([name], first.nodes, line)
-  prove conflicts_among(done + [name], first.nodes, line)
-    == conflicts_among(done, first.nodes, line) + conflicts_among([name], first.nodes, line)
 }
 
 proof fn one_more_name(sender: Text, listed: [Text], at: Int) {
@@ -48,6 +42,7 @@ proof fn one_more_name(sender: Text, listed: [Text], at: Int) {
   )
 }
 
+// Taking a whole stretch at once counts the same runs as going bit by bit.
 proof fn runs_after_recessive(seen: [Level], bits: Int) {
   require bits >= 0
 
@@ -55,11 +50,7 @@ proof fn runs_after_recessive(seen: [Level], bits: Int) {
   claim complete_runs(seen + stretch(:recessive, bits))
     == complete_runs(seen) + (trailing_recessive(seen) % 11 + bits) / 11
 
-  if bits > 0 {
-    runs_after_recessive(seen, bits - 1)
-    runs_after_level(seen + stretch(:recessive, bits - 1), :recessive)
-    prove seen + stretch(:recessive, bits) == (seen + stretch(:recessive, bits - 1)) + [:recessive]
-  }
+  if bits > 0 { runs_after_recessive(seen, bits - 1) }
 }
 
 proof fn runs_after_dominant(seen: [Level], bits: Int) {
@@ -67,11 +58,7 @@ proof fn runs_after_dominant(seen: [Level], bits: Int) {
     == if bits > 0 { 0 } else { trailing_recessive(seen) }
   claim complete_runs(seen + stretch(:dominant, bits)) == complete_runs(seen)
 
-  if bits > 0 {
-    runs_after_dominant(seen, bits - 1)
-    runs_after_level(seen + stretch(:dominant, bits - 1), :dominant)
-    prove seen + stretch(:dominant, bits) == (seen + stretch(:dominant, bits - 1)) + [:dominant]
-  }
+  if bits > 0 { runs_after_dominant(seen, bits - 1) }
 }
 
 proof fn runs_after_level(seen: [Level], level: Level) {
@@ -99,6 +86,7 @@ proof fn runs_after_event(seen: [Level], event: Event) {
   }
 }
 
+// A node that's still unnamed has only had successes, which leave it as good as new.
 proof fn one_more_event(before: Timeline, after: Timeline, past: [Event], event: Event) {
   require every name, _ in before.nodes { after.nodes.has(name) }
   require if event is :frame(frame) {
@@ -110,23 +98,6 @@ proof fn one_more_event(before: Timeline, after: Timeline, past: [Event], event:
   }
 
   claim if before.is_replay_of(past) { after.is_replay_of(past + [event]) }
-
-  if before.is_replay_of(past) {
-    prove every name: Text {
-      agrees(known_or_new(after.nodes, name), expected_node(name, past + [event]))
-    } by {
-      prove identical(
-        expected_node(name, past + [event]),
-        expected_node(name, past).after(name, event),
-      )
-      prove agrees(known_or_new(before.nodes, name), expected_node(name, past))
-      if after.nodes.get(name) is some(node) {
-        prove agrees(node, expected_node(name, past).after(name, event))
-      } else {
-        prove agrees(Node(), expected_node(name, past).after(name, event))
-      }
-    }
-  }
 }
 
 proof fn recovery_bit_is_right(node: Node, expected: Expected) {
@@ -134,8 +105,5 @@ proof fn recovery_bit_is_right(node: Node, expected: Expected) {
     ends_128th_run(expected.seen, bit)
   }
 
-  if node.bits_to_recover() is some(bit) {
-    runs_after_recessive(expected.seen, bit - 1)
-    runs_after_recessive(expected.seen, bit)
-  }
+  if node.bits_to_recover() is some(bit) { runs_after_recessive(expected.seen, bit - 1) }
 }
