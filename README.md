@@ -54,12 +54,25 @@ Only `recessive` lines count toward recovery, so record the gaps between frames.
 Files are read a line at a time, and the work grows with lines times nodes. Ten million frames among 32 nodes (370 MB) took 6 seconds and under 15 MB of memory.
 
 ## What's proved
-- A transmit error adds 8, a receive error adds 1, and a success takes 1 off its own counter, but never below zero. Frames don't move a bus-off node's counters.
+These hold for the function that every replay hands its events to, for any number of nodes and stretches of any length. rules.stet has the bit-by-bit rules that it's held to.
+
+- A transmit error adds 8, a receive error adds 1, and a success takes 1 off its own counter, but never below zero. Frames don't move a bus-off node's counters. A node that's first named late in a trace counts just as if it had been known from the start.
 - A node is bus-off exactly when its transmit counter is above 255, and otherwise passive exactly when either counter is above 127.
 - Only a frame that it sent, with an error of its own, takes a node off the bus.
-- Whatever bits and frames a bus-off node sees, it comes back on its 128th complete run of 11 recessive bits and not before, active and with both counters at zero. It doesn't matter how a stretch of recessive bits is cut up.
-- Each event yields one change for each node whose state it changed, with the right states, counters and cause, and yields no others. Earlier changes stay as they were, and every node is in the state that its latest change gave it, or active if it has none.
+- Whatever bits and frames a bus-off node sees, it comes back on its 128th complete run of 11 recessive bits and not before, active and with both counters at zero. Its change names that very bit. It doesn't matter how a stretch of recessive bits is cut up, and 1,408 in a row leave no node bus-off.
+- Each event yields one change for each node whose state it changed, with the right line, states, counters and cause, and yields no others. They're in the order that they happened, and ties are in the order that the trace first named their nodes. Earlier changes stay as they were, and every node is in the state that its latest change gave it, or active if it has none.
+- A node gets a conflict exactly when a frame names it while it's bus-off.
 
-The compiler also checks that the package uses nothing outside itself but reading files.
+Around that function, the proofs go this far:
 
-Reading the folder, parsing lines, handing each line's event to the right rule, finding conflicts and printing are only tested. The tests include a comparison with a model that goes bit by bit, and a failing disk. That a name or a link can't lead out of the folder is checked at run time, by the handle.
+| Part | Proved | Only tested |
+|-|-|-|
+| Reading a line | If a line's words are accepted, its event has just the sender, content, set of errors or count that they spell. | Finding the words, dropping comments, the order of a frame's errors, and which lines are accepted or refused, and why |
+| `replay_text` | Each line is replayed once, in order and under its own number. It fails exactly when a line is refused. The nodes that it returns are as the rules say after all of the events. | Which bad line its failure names |
+| `replay_file` | It reads only the file that was asked for, and succeeds exactly when that read finished and no line was refused. | Cutting the file into numbered lines, that it gives what `replay_text` would, and which problem it reports |
+| `replay_folder` | It fails only if the folder can't be listed. Every name in the listing gets a report, unless it's hidden or a folder. | That the list has each file's own verdict, in order of name, and nothing else |
+| Printing | Nothing | All of it |
+
+The tests include a comparison with a separate model that goes bit by bit, every short file against its text, a disk that fails at each point of a long file, and a million frames in a real folder.
+
+The compiler checks that the package uses nothing outside itself but reading files, and that it only does so by listing and reading through a handle. That a name or a link can't lead out of the folder is checked at run time, by the handle. The proofs are about calls that return, so they don't rule out running out of memory, and a check at run time stops a receive counter from overflowing 64 bits.
