@@ -122,7 +122,7 @@ fn each_line(folder: grants.Readable, name: Str, visit: fn([u8], Size) fails Bad
 
 // Replays a trace that's already in memory. It fails at the first line that can't be read, since
 // every counter after that would be a guess.
-pub fn replay_text(text: Str) -> Timeline fails BadLine {
+pub fn replay_text(text: Str) -> Timeline fails BadLine uses nothing {
   spec lines = text.lines()
 
   // Every line is replayed once, in order and under its own number.
