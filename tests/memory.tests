@@ -18,3 +18,17 @@ fn noisy_bus(listeners: Int, content: Str, swings: Int) -> Text {
 test "noise that a large bus all sees at once doesn't fill the memory" {
   expect count_changes_within(16 << 20, noisy_bus(110, "1", 100)) == 22_000
 }
+
+type Listeners = Int where 1 <= it <= 200
+type Swings = Int where 1 <= it <= 20
+type ContentBytes = Int where 1 <= it <= 5000
+
+test "memory grows with the trace and with its changes, and not with one times the other" (
+  listeners: Listeners,
+  content_bytes: ContentBytes,
+  swings: Swings,
+) {
+  text = noisy_bus(listeners, "x".repeat(content_bytes), swings)
+  changes = 2 * swings * listeners
+  expect count_changes_within((1 << 20) + 4 * text.size + 500 * changes, text) == changes
+}
