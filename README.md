@@ -28,7 +28,7 @@ fn main() {
 | `replay_text(text)` | A trace that's already in memory. |
 
 A `Timeline` prints itself as `"{timeline}"`, and has:
-- `changes`, oldest first. Each has its `line`, `node`, `from`, `to`, the counters that it left, and a `cause`, which is `:frame(frame)`, or `:recovery(bit)` with the bit of that line that completed the 128th run.
+- `changes`, oldest first. Each has its `line`, `node`, `from`, `to`, the counters that it left, and a `cause`, which is `:frame(frame)`, or `:recovery(bit)` with the bit of that line that completed the 128th run. The changes that one frame caused share it, as a `Frozen<Frame>`.
 - `conflicts`, the lines at which a bus-off node sends or sees an error. Its counters don't move there.
 - `nodes`, each node by name as the trace left it, with its `state()`, its counters and `bits_to_recover()`.
 

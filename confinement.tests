@@ -18,6 +18,7 @@ test "an empty trace has no nodes and no changes" {
 test "a change has the frame that caused it, and the counters that it left" {
   text = "frame dash 1 errors brake\n".repeat(3) + "frame brake 2 errors brake\n".repeat(15)
   replayed = replay_text(text + "# The last straw:\nframe brake 3 errors brake dash")
+  frame = Frame { sender: "brake", content: "3", errors_at: Set.of(["brake", "dash"]) }
   expect replayed.changes == [
     Change {
       line: 20,
@@ -26,7 +27,7 @@ test "a change has the frame that caused it, and the counters that it left" {
       to: :error_passive,
       transmit_errors: 128,
       receive_errors: 3,
-      cause: :frame(Frame { sender: "brake", content: "3", errors_at: Set.of(["brake", "dash"]) }),
+      cause: :frame(Frozen.of(frame)),
     },
   ]
 }

@@ -11,7 +11,7 @@ part proofs/timeline
 
 // No frame causes a recovery. Its number says which of the line's bits, counting from 1, completed
 // the 128th run.
-pub type Cause = frame(Frame) | recovery(Int)
+pub type Cause = frame(Frozen<Frame>) | recovery(Int)
 
 // The counters are as the change left them.
 pub data Change {

@@ -5,8 +5,8 @@ const name_characters = ascii_set_where(c => c.is_letter() or c.is_digit() or c 
 // The content is whatever the recorder wrote to tell this frame from others.
 pub data Frame { sender: Text, content: Text, errors_at: Set<Text> = Set() }
 
-// A stretch of bits has its length.
-internal type Event = frame(Frame) | recessive(Size) | dominant(Size)
+// A stretch of bits has its length. A frame can change every node at once, so its changes share it.
+internal type Event = frame(Frozen<Frame>) | recessive(Size) | dominant(Size)
 
 // What's wrong with a line. A case that holds text has the word that's at fault.
 pub type Mistake =
@@ -75,7 +75,7 @@ fn parse_words(words: [Str]) -> Event? fails Mistake {
   }
 
   match try words.first() {
-    "frame" => :frame(parse_frame(words[1..]))
+    "frame" => :frame(Frozen.of(parse_frame(words[1..])))
     "recessive" => :recessive(parse_count(words[1..]))
     "dominant" => :dominant(parse_count(words[1..]))
     else => fail :unknown_event(words[0])

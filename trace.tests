@@ -15,14 +15,15 @@ test event_in {
 }
 
 test "a frame has a sender and a word of content" {
-  expect event_in("frame brake 120#0A") == :frame(Frame { sender: "brake", content: "120#0A" })
+  expect event_in("frame brake 120#0A")
+    == :frame(Frozen.of(Frame { sender: "brake", content: "120#0A" }))
   expect event_in("\tframe  E_2.a-b  größe ")
-    == :frame(Frame { sender: "E_2.a-b", content: "größe" })
+    == :frame(Frozen.of(Frame { sender: "E_2.a-b", content: "größe" }))
 }
 
 test "a frame lists each node that had an error once" {
   frame = Frame { sender: "brake", content: "1", errors_at: Set.of(["brake", "dash"]) }
-  expect event_in("frame brake 1 errors dash brake dash # not engine") == :frame(frame)
+  expect event_in("frame brake 1 errors dash brake dash # not engine") == :frame(Frozen.of(frame))
 }
 
 test mistake_in {

@@ -59,7 +59,7 @@ fn Model.mention(edit self, name: Str) {
 }
 
 fn Model.frame(edit self, sender: Str, errors_at: [Text]) {
-  frame = Frame { sender, content: "id{@lines.size}", errors_at: Set.of(errors_at) }
+  frame = Frozen.of(Frame { sender, content: "id{@lines.size}", errors_at: Set.of(errors_at) })
   errors = if errors_at.is_empty() { "" } else { "errors {errors_at.join(" ")}" }
   @lines.push("frame {sender} {frame.content} {errors}")
   @mention(sender)
