@@ -1,6 +1,10 @@
 // A replay that runs out of memory takes the whole program with it, and every other trace's report.
-import confinement
+import confinement { BadLine, Report }
+import grants
+import system { FakeDisk }
 import tasks
+
+with Fs, Disk, FileInfo, FileControl = FakeDisk.new()
 
 // Counts the changes in a trace. The test fails if the replay needs more memory than this.
 fn count_changes_within(memory: Int, text: Str) -> Size {
@@ -31,4 +35,19 @@ test "memory grows with the trace and with its changes, and not with one times t
   text = noisy_bus(listeners, "x".repeat(content_bytes), swings)
   changes = 2 * swings * listeners
   expect count_changes_within((1 << 20) + 4 * text.size + 500 * changes, text) == changes
+}
+
+// The test fails if the replay needs more memory than this.
+fn replay_folder_within(memory: Int) -> List<Report> {
+  limits = tasks.Limits { memory }
+  tasks.isolated(limits: limits, () => confinement.replay_folder(grants.fake_folder().readable))
+}
+
+test "a capture of zeros that's larger than memory doesn't hide the trace beside it" {
+  Fs.files["a.bin"] = List.filled(32 << 20, u8(0))
+  Fs.files["b.trace"] = copy "frame brake 1".bytes
+  reports = replay_folder_within(8 << 20)
+  expect reports.size == 2
+  expect reports[0].verdict is :failed(:malformed(BadLine { line: 1, .. }))
+  expect reports[1].verdict == :replayed(confinement.replay_text("frame brake 1"))
 }
