@@ -51,3 +51,12 @@ test "a capture of zeros that's larger than memory doesn't hide the trace beside
   expect reports[0].verdict is :failed(:malformed(BadLine { line: 1, .. }))
   expect reports[1].verdict == :replayed(confinement.replay_text("frame brake 1"))
 }
+
+test "whatever fills the rest of a file, it's refused without being held in memory" {
+  (start, line) = each(("", 1), ("frame brake 1 errors ", 1), ("recessive 11\n\n# ", 3))
+  filler: List<u8> = each([0], [0xff], copy "x ".bytes, copy "frame brake 1\r".bytes)
+  var contents = copy filler
+  while contents.size < 16 << 20 { contents += contents }
+  Fs.files["a"] = concat([start, contents, [0]])
+  expect replay_folder_within(8 << 20)[0].verdict is :failed(:malformed(bad)) and bad.line == line
+}
