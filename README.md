@@ -27,6 +27,8 @@ fn main() {
 | `replay_file(folder, name)` | One file in the folder or below it. |
 | `replay_text(text)` | A trace that's already in memory. |
 
+A file's line is refused if it's over 1 MiB, so that a large file that isn't a trace can't use up the memory. To change that, pass `max_line_bytes` to either of the first two.
+
 A `Timeline` prints itself as `"{timeline}"`, and has:
 - `changes`, oldest first. Each has its `line`, `node`, `from`, `to`, the counters that it left, and a `cause`, which is `:frame(frame)`, or `:recovery(bit)` with the bit of that line that completed the 128th run. The changes that one frame caused share it, as a `Frozen<Frame>`.
 - `conflicts`, the lines at which a bus-off node sends or sees an error. Its counters don't move there.

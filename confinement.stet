@@ -8,7 +8,6 @@ must only panic explicitly
 import grants
 import io
 import streams
-import system
 import ./node
 import ./timeline
 import ./trace
@@ -35,13 +34,20 @@ Problem is Shown {
   }
 }
 
+// A line is held whole, so without a limit a large file that isn't a trace could use up the memory.
+// This leaves room for a frame with errors at tens of thousands of nodes.
+pub const default_max_line_bytes = 1 << 20
+
 // What came of one file in a folder.
 pub data Report { name: Text, verdict: Verdict }
 pub type Verdict = replayed(Timeline) | failed(Problem)
 
 // Replays each file that's directly in the folder and isn't hidden, in order of name. A file that
 // can't be replayed gets a report too, so this fails only if the folder can't be listed.
-pub fn replay_folder(folder: grants.Readable) -> List<Report> fails io.Error uses files.read {
+pub fn replay_folder(
+  folder: grants.Readable,
+  max_line_bytes: Size = default_max_line_bytes,
+) -> List<Report> fails io.Error uses files.read {
   claim never uses files except [grants.Readable.list_names, replay_file]
 
   // No trace hides another, and each file that's listed is accounted for.
@@ -63,15 +69,15 @@ pub fn replay_folder(folder: grants.Readable) -> List<Report> fails io.Error use
       reports.any(report => report.name == done) or report_on(name: done) returned none
     }
 
-    if report_on(folder, name) is some(report) { reports.push(report) }
+    if report_on(folder, name, max_line_bytes) is some(report) { reports.push(report) }
   }
 
   reports
 }
 
 // Returns none for what isn't meant as a trace.
-fn report_on(folder: grants.Readable, name: Str) -> Report? {
-  claim before replay_file(_, asked) { asked == name }
+fn report_on(folder: grants.Readable, name: Str, max_line_bytes: Size) -> Report? {
+  claim before replay_file(_, asked, limit) { asked == name and limit == max_line_bytes }
   claim if result is some(report) {
     report.name == name and match report.verdict {
       :replayed(reported) => last replay_file returned whole and identical(whole, reported)
@@ -82,7 +88,7 @@ fn report_on(folder: grants.Readable, name: Str) -> Report? {
   }
 
   if name.starts_with(".") { return none }
-  replayed = replay_file(folder, name) catch problem {
+  replayed = replay_file(folder, name, max_line_bytes) catch problem {
     if problem is :unreadable(error) and error.reason == :is_folder { return none }
     return Report { name, verdict: :failed(problem) }
   }
@@ -91,33 +97,58 @@ fn report_on(folder: grants.Readable, name: Str) -> Report? {
 }
 
 // Replays one file in the folder or below it. It's read in pieces, so it needn't fit in memory.
-pub fn replay_file(folder: grants.Readable, name: Str) -> Timeline fails Problem uses files.read {
+// A line is refused if it has more than `max_line_bytes`, counting its line ending.
+pub fn replay_file(
+  folder: grants.Readable,
+  name: Str,
+  max_line_bytes: Size = default_max_line_bytes,
+) -> Timeline fails Problem uses files.read {
   claim never uses files except [grants.Readable.read_with]
   claim before grants.Readable.read_with(_, asked, _) { asked == name }
 
-  // Part of a trace never passes for all of it, and a good one isn't refused.
-  claim succeeds == (grants.Readable.read_with returned _ and not (replay_line failed _))
+  // A read that stops early never passes for the whole trace, and nor does one with a bad line.
+  claim succeeds
+    == (grants.Readable.read_with returned _
+      and not (replay_line failed _)
+      and not (next_line failed _))
 
   var replayed = Timeline()
-  each_line(folder, name, (bytes, line) => replay_line(edit replayed, bytes, line)) catch e {
+  each_line(
+    folder,
+    name,
+    max_line_bytes,
+    (bytes, line) => replay_line(edit replayed, bytes, line),
+  ) catch e {
     match e {
       io.Error(error) => fail :unreadable(error)
       BadLine(bad) => fail :malformed(bad)
-      streams.LineTooLong(_) => panic("lines have no limit")
+      streams.LineTooLong(long) =>
+        fail :malformed(BadLine { line: long.number, mistake: :too_long(max_line_bytes) })
     }
   }
 
   replayed
 }
 
-fn each_line(folder: grants.Readable, name: Str, visit: fn([u8], Size) fails BadLine) {
-  var lines = streams.LineReader.new(system.no_limit), pending = List<u8>()
+fn each_line(
+  folder: grants.Readable,
+  name: Str,
+  max_line_bytes: Size,
+  visit: fn([u8], Size) fails BadLine,
+) {
+  var lines = streams.LineReader.new_fail_fast(max_line_bytes), pending = List<u8>()
   folder.read_with(name, chunk => {
     pending.extend(chunk)
-    while lines.next_from_buffer(edit pending, ended: false) { visit(lines.line(), lines.number) }
+    while next_line(edit lines, edit pending, ended: false) { visit(lines.line(), lines.number) }
   })
 
-  while lines.next_from_buffer(edit pending, ended: true) { visit(lines.line(), lines.number) }
+  while next_line(edit lines, edit pending, ended: true) { visit(lines.line(), lines.number) }
+}
+
+// This is here for replay_file's claim, which can't name a method of the reader.
+fn next_line(edit lines: streams.LineReader, edit pending: List<u8>, ended: Bool) -> Bool
+    fails streams.LineTooLong {
+  lines.next_from_buffer(edit pending, ended)
 }
 
 // Replays a trace that's already in memory. It fails at the first line that can't be read, since

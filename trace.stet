@@ -16,6 +16,7 @@ pub type Mistake =
   | bad_name(Text)
   | bad_count(Text)
   | unexpected(Text)
+  | too_long(Size)  // the limit, in bytes
 
 pub data BadLine { line: Size, mistake: Mistake }
 
@@ -28,6 +29,7 @@ BadLine is Shown {
       :bad_name(word) => "line {@line}: {word} isn't a name of ASCII letters, digits, _, - and ."
       :bad_count(word) => "line {@line}: {word} isn't a number of bits from 0 to 2^56"
       :unexpected(word) => "line {@line}: didn't expect {word}"
+      :too_long(limit) => "line {@line}: it's longer than max_line_bytes, which is {limit}"
     }
   }
 }

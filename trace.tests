@@ -55,6 +55,7 @@ test message_for {
   :bad_name("a,b")       => "line 2: \"a,b\" isn't a name of ASCII letters, digits, _, - and ."
   :bad_count("-1")       => "line 2: -1 isn't a number of bits from 0 to 2^56"
   :unexpected("x")       => "line 2: didn't expect x"
+  :too_long(80)          => "line 2: it's longer than max_line_bytes, which is 80"
 }
 
 type Blank = space | tab | several

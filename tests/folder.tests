@@ -107,6 +107,23 @@ test "a bad line far into a file is reported by its number, even if it's the las
   expect replay_file("a") fails :malformed(BadLine { line: 100_001, mistake: :incomplete })
 }
 
+test "a line can be as long as the caller allows, counting its line ending, and no longer" {
+  last = "frame brake 1 #{"x".repeat(each(50, 200_000, 3 << 20))}" + each("", "\n", "\r\n")
+  put("a", failed_send + last)
+  folder = grants.fake_folder()
+  expect confinement.replay_folder(folder.readable, last.size)
+    == [replayed("a", failed_send + last)]
+  bad = BadLine { line: 2, mistake: :too_long(last.size - 1) }
+  expect confinement.replay_folder(folder.readable, last.size - 1)
+    == [Report { name: "a", verdict: :failed(:malformed(bad)) }]
+}
+
+test "the default limit on a line leaves room for errors at 50,000 nodes" {
+  names = List.filled_by(50_000, i => "door_module_{i}")
+  put("a", "frame engine 1 errors {names.join(" ")}\n")
+  expect replay_file("a").nodes.size == 50_001
+}
+
 test "a problem says what went wrong" {
   put("a", "\nframe")
   put("b", failed_send)
