@@ -21,6 +21,11 @@ test "a frame has a sender and a word of content" {
     == :frame(Frozen.of(Frame { sender: "E_2.a-b", content: "größe" }))
 }
 
+test "any kind of space parts two words, so a frame's errors can't pass for its content" {
+  gap = each("\u{a0}", "\u{2003}", "\u{202f}", "\u{3000}")
+  expect event_in("frame brake 1{gap}errors{gap}brake") == event_in("frame brake 1 errors brake")
+}
+
 test "a frame lists each node that had an error once" {
   frame = Frame { sender: "brake", content: "1", errors_at: Set.of(["brake", "dash"]) }
   expect event_in("frame brake 1 errors dash brake dash # not engine") == :frame(Frozen.of(frame))
