@@ -26,4 +26,5 @@ SPEC.md leaves these open. Each has the answer that the package gives today.
 - Changes that happen at the same moment are listed in the order that the trace first named their nodes.
 - The conflicts of one frame are listed in the order that its line names them, so the sender's comes first.
 - A printed timeline has a line's conflicts before its changes.
+- Any Unicode space parts two words, even a no-break space.
 - Byte order marks at the very start of a trace are ignored.

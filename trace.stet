@@ -1,4 +1,5 @@
 // The trace format, in which each line records one event on the bus. README.md describes it.
+import unicode
 
 const name_characters = ascii_set_where(c => c.is_letter() or c.is_digit() or c is '_' | '-' | '.')
 
@@ -49,7 +50,7 @@ fn words_of(bytes: [u8], is_first: Bool) -> List<Str> fails Mistake {
   if text.chars.any(c => c != '\t' and c.is_unsafe_to_print()) { fail :not_text }
 
   var words = List<Str>()
-  for word in text.words() {
+  for word in unicode.words(text) {
     if word.starts_with("#") { break }
     words.push(word)
   }
