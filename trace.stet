@@ -37,6 +37,13 @@ BadLine is Shown {
 
 // Reads the line with this number, which counts from 1. Returns none for a blank line or a comment.
 internal fn parse_line(bytes: [u8], line: Size) -> Event? fails BadLine {
+  // The event is the one that all of this line's words spell.
+  claim before words_of(given, _) { given == bytes }
+  claim before parse_words(words) { last words_of returned found and words == found }
+  claim if succeeds {
+    last parse_words returned parsed and identical(parsed, result)
+  }
+
   parse_words(words_of(bytes, is_first: line == 1)) catch mistake { fail BadLine { line, mistake } }
 }
 
