@@ -1,6 +1,10 @@
 // Compares the package with a model that's written from the spec's words. The model knows all of
 // its nodes from the start, and goes one bit at a time.
-import confinement { Change, Conflict, Frame, State }
+import confinement { Change, Conflict, Frame, Report, State }
+import grants
+import system { FakeDisk }
+
+with Fs, Disk, FileInfo, FileControl = FakeDisk.new()
 
 type Name = brake | dash | engine
 
@@ -152,7 +156,8 @@ fn expect_agreement(steps: [Step]) -> Model {
   var model = Model { nodes: names.map(name => ModelNode { name }) }
   for step in steps { model.follow(step) }
 
-  replayed = confinement.replay_text(model.lines.join("\n"))
+  text = model.lines.join("\n")
+  replayed = confinement.replay_text(text)
   expect replayed.changes == model.changes
   expect replayed.conflicts == model.conflicts
   expect replayed.nodes.keys() == model.nodes[..model.named].map(node => node.name)
@@ -166,6 +171,13 @@ fn expect_agreement(steps: [Step]) -> Model {
   starts = model.starts_of_printed_lines()
   expect printed.lines().size == starts.size
   for at, line in printed.lines() { expect line.starts_with(starts[at]) }
+
+  // A file in a folder replays the same, down to the order of its nodes, which `==` leaves out.
+  Fs.files["trace"] = copy text.bytes
+  expect confinement.replay_folder(grants.fake_folder().readable)
+      is [Report { verdict: :replayed(from_file), .. }]
+    and from_file == replayed
+    and "{from_file}" == printed
   model
 }
 
