@@ -13,9 +13,9 @@ fn main() {
   for report in confinement.replay_folder(grants.readable("traces")) {
     match report.verdict {
       :replayed(timeline) => for change in timeline.changes {
-        Console.print("{report.name}:{change.line}: {change.node} is {change.to.title}")
+        Console.line("{report.name}:{change.line}: {change.node} is {change.to.title}")
       }
-      :failed(problem) => Console.print("{report.name}: {problem}")
+      :failed(problem) => Console.line("{report.name}: {problem}")
     }
   }
 }
