@@ -9,6 +9,9 @@ SPEC.md leaves these open. Each has the answer that the package gives today.
 4. **Who gets a success when a frame had an error somewhere?** Every node at which the trace records no error, even if the sender had one. A success comes off the counter for the node's part in the frame: transmit for the sender, and receive for the others.
 5. **What if the trace has a bus-off node sending, or seeing an error?** Its counters stay as they are, the other nodes count the frame as usual, and the timeline lists it as a conflict. Refusing the trace would hide the very fault that an engineer is looking for.
 6. **Which frame causes a recovery?** None does, so the timeline gives the line and the bit that completed the 128th run.
+7. **Should a file be refused if its last line has no line ending, or if it's empty?** Both are accepted, since a trace that's written by hand often has no last line ending. But a recorder that was cut off, or is still writing, then goes unnoticed: `frame brake 1 errors brake` cut after the `1` counts as a success, and can show a passive node turning active. Refusing such files would catch that.
+8. **Should a trace have to declare its nodes?** It doesn't, and capitals matter. So `frame brake 1 errors Brake` is a success for brake and a receive error at a new node, and the only sign is that node's name in the timeline.
+9. **Should each printed change list all of its frame's errors?** It does, so that each line can be read alone. But noise that 110 nodes all saw turned a trace of 1.4 MB into 208 MB of text. The list could be printed once for each frame.
 
 ## Rules that must always hold
 1. My node's counters are exact: 8 more for a transmit error, 1 more for a receive error, 1 less for a success, and never below zero.
@@ -27,4 +30,5 @@ SPEC.md leaves these open. Each has the answer that the package gives today.
 - The conflicts of one frame are listed in the order that its line names them, so the sender's comes first.
 - A printed timeline has a line's conflicts before its changes.
 - Any Unicode space parts two words, even a no-break space.
+- Line and paragraph separators, and marks that change the direction of text, are refused as control characters, even in a comment.
 - Byte order marks at the very start of a trace are ignored.

@@ -53,7 +53,9 @@ A frame has its sender, one word of your choice for what was sent, and the nodes
 
 Only `recessive` lines count toward recovery, so record the gaps between frames. Neighboring ones join up, 22 bits in a row are two runs, and a frame or a dominant bit loses the unfinished run. NOTES.md lists the other choices that the spec left open.
 
-Files are read a line at a time, and the work grows with lines times nodes. Ten million frames among 32 nodes (370 MB) took 6 seconds and under 15 MB of memory.
+A last line needs no line ending, so a trace that was cut short in the middle of a line may be replayed without warning. Wait for the recorder to finish.
+
+Files are read a line at a time. The work grows with lines times nodes, and the memory with changes and conflicts. Ten million good frames among 32 nodes (400 MB) took 7 seconds and under 15 MB of memory, and 440,000 changes among 110 nodes took 56 MB. Printing those took 740 MB, since each change is printed with all of its frame's errors.
 
 ## What's proved
 These hold for the function that every replay hands its events to, for any number of nodes and stretches of any length. rules.stet has the bit-by-bit rules that it's held to.
@@ -70,11 +72,11 @@ Around that function, the proofs go this far:
 | Part | Proved | Only tested |
 |-|-|-|
 | Reading a line | If a line's words are accepted, its event has just the sender, content, set of errors or count that they spell. | Finding the words, dropping comments, the order of a frame's errors, and which lines are accepted or refused, and why |
-| `replay_text` | Each line is replayed once, in order and under its own number. It fails exactly when a line is refused. The nodes that it returns are as the rules say after all of the events. | Which bad line its failure names |
-| `replay_file` | It reads only the file that was asked for, and succeeds exactly when that read finished and no line was refused. | Cutting the file into numbered lines, that it gives what `replay_text` would, and which problem it reports |
+| `replay_text` | Each line is replayed once, in order and under its own number. It fails exactly when a line is refused. The nodes that it returns are as the rules say after all of the events. | Which bad line its failure names, and that it returns every change and conflict that was recorded |
+| `replay_file` | It reads only the file that was asked for, and succeeds exactly when that read finished and no line was refused or too long. | Cutting the file into numbered lines, which ones are too long, that it gives what `replay_text` would, and which problem it reports |
 | `replay_folder` | It fails only if the folder can't be listed. Every name in the listing gets a report, unless it's hidden or a folder. | That the list has each file's own verdict, in order of name, and nothing else |
 | Printing | Nothing | All of it |
 
-The tests include a comparison with a separate model that goes bit by bit, every short file against its text, a disk that fails at each point of a long file, and a million frames in a real folder.
+The tests include a comparison with a separate model that goes bit by bit, every short file against its text, limits on memory, a disk that fails at each point of a long file, and a million frames in a real folder.
 
 The compiler checks that the package uses nothing outside itself but reading files, and that it only does so by listing and reading through a handle. That a name or a link can't lead out of the folder is checked at run time, by the handle. The proofs are about calls that return, so they don't rule out running out of memory, and a check at run time stops a receive counter from overflowing 64 bits.
