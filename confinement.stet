@@ -112,6 +112,9 @@ pub fn replay_file(
       and not (replay_line failed _)
       and not (next_line failed _))
 
+  // Only whole lines are replayed.
+  claim before replay_line(_, _, _) { last next_line returned true }
+
   var replayed = Timeline()
   each_line(
     folder,
@@ -148,6 +151,8 @@ fn each_line(
 // This is here for replay_file's claim, which can't name a method of the reader.
 fn next_line(edit lines: streams.LineReader, edit pending: List<u8>, ended: Bool) -> Bool
     fails streams.LineTooLong {
+  claim if succeeds and result { lines.line_with_ending().ends_with("\n") }
+
   lines.next_from_buffer(edit pending, ended)
 }
 

@@ -29,3 +29,50 @@ test "a failed frame that's cut short doesn't pass for a good one" {
 
   expect refusal_of(failed_send.repeat(16) + "frame brake 120#0A") == cut_off_at(17)
 }
+
+// Most of these lines have a beginning that's a good line too, and says something else.
+type Line = frame(u8, Set<u8>) | recessive(u16) | dominant(u16) | comment | blank
+type Ending = lf | crlf | comment_and_lf
+type Lines = List<(Line, Ending)> where it.size <= 8
+
+fn written(line: Line, ending: Ending) -> Text {
+  words = match line {
+    :frame(sender, errors_at) => {
+      names = errors_at.keys().first_items(3).map(number => " ecu{number % 12}").join("")
+      "frame ecu{sender % 12} 120#größe{if names.is_empty() { "" } else { " errors" }}{names}"
+    }
+    :recessive(bits) => "recessive {bits}"
+    :dominant(bits) => "dominant {bits}"
+    :comment => "# bench run 4"
+    :blank => ""
+  }
+
+  words + ["\n", "\r\n", "  # 20 €\n"][Int(ending)]
+}
+
+// Cuts a good trace after this many bytes, and expects its whole lines or else a refusal.
+fn expect_cut_is_safe(trace: Str, size: Size) {
+  kept = trace.bytes[..size]
+  if kept.is_empty() or kept.ends_with("\n") {
+    expect replay(kept) == confinement.replay_text(trace[..size])
+  } else {
+    expect refusal_of(kept) == cut_off_at(kept.count(byte => byte == '\n') + 1)
+  }
+}
+
+test "wherever a good trace is cut, no part of a line counts as an event" (
+  has_byte_order_mark: Bool,
+  lines: Lines,
+) {
+  var trace: Text = if has_byte_order_mark { "\u{feff}" } else { "" }
+  for (line, ending) in lines { trace.add(written(line, ending)) }
+  for size in 0..=trace.size { expect_cut_is_safe(trace, size) }
+}
+
+test "a cut is seen where one piece of a long file ends and the next begins" {
+  // Each line has 1,024 bytes, and the blank one moves them all along by one.
+  trace = each("", "\n") + "frame brake 1 errors brake #{"x".repeat(995)}\n".repeat(1025)
+  for power in 12..=20 {
+    for size in (1 << power) - 1..=(1 << power) + 1 { expect_cut_is_safe(trace, size) }
+  }
+}
