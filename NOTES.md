@@ -9,7 +9,6 @@ SPEC.md leaves these open. Each has the answer that the package gives today.
 4. **Who gets a success when a frame had an error somewhere?** Every node at which the trace records no error, even if the sender had one. A success comes off the counter for the node's part in the frame: transmit for the sender, and receive for the others.
 5. **What if the trace has a bus-off node sending, or seeing an error?** Its counters stay as they are, the other nodes count the frame as usual, and the timeline lists it as a conflict. Refusing the trace would hide the very fault that an engineer is looking for.
 6. **Which frame causes a recovery?** None does, so the timeline gives the line and the bit that completed the 128th run.
-7. **Should a file be refused if its last line has no line ending, or if it's empty?** Both are accepted, since a trace that's written by hand often has no last line ending. But a recorder that was cut off, or is still writing, then goes unnoticed: `frame brake 1 errors brake` cut after the `1` counts as a success, and can show a passive node turning active. Refusing such files would catch that.
 8. **Should a trace have to declare its nodes?** It doesn't, and capitals matter. So `frame brake 1 errors Brake` is a success for brake and a receive error at a new node, and the only sign is that node's name in the timeline.
 9. **Should each printed change list all of its frame's errors?** It does, so that each line can be read alone. But noise that 110 nodes all saw turned a trace of 1.4 MB into 208 MB of text. The list could be printed once for each frame.
 
@@ -21,6 +20,7 @@ SPEC.md leaves these open. Each has the answer that the package gives today.
 5. The timeline has every change of state, in order, with what caused it, and has no others.
 6. A trace that can't be read is reported. It never passes for a healthy bus, and never hides the other traces.
 7. My traces are only read, and nothing outside the folder is.
+8. If a good trace file is cut at any byte, I get either a refusal or the timeline of the whole lines before the cut. Part of a line never counts as an event.
 
 ## Other rules
 - Every node starts each trace error-active, with both counters at zero. Traces don't affect each other.

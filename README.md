@@ -53,7 +53,7 @@ A frame has its sender, one word of your choice for what was sent, and the nodes
 
 Only `recessive` lines count toward recovery, so record the gaps between frames. Neighboring ones join up, 22 bits in a row are two runs, and a frame or a dominant bit loses the unfinished run. NOTES.md lists the other choices that the spec left open.
 
-A last line needs no line ending, so a trace that was cut short in the middle of a line may be replayed without warning. Wait for the recorder to finish.
+A file that isn't empty must end with a line feed. Otherwise it's refused as `:cut_off(line)`, with the number of its last line, whatever that line has in it. A bad line before it is reported instead, and an unfinished line that's over the limit is reported as too long. A cut that falls exactly at the end of a line can't be seen, and gives the timeline of the lines before it. `replay_text` needs no last line ending.
 
 Files are read a line at a time. The work grows with lines times nodes, and the memory with changes and conflicts. Ten million good frames among 32 nodes (400 MB) took 7 seconds and under 15 MB of memory, and 440,000 changes among 110 nodes took 56 MB. Printing those took 740 MB, since each change is printed with all of its frame's errors.
 
@@ -73,7 +73,7 @@ Around that function, the proofs go this far:
 |-|-|-|
 | Reading a line | If a line's words are accepted, its event has just the sender, content, set of errors or count that they spell. | Finding the words, dropping comments, the order of a frame's errors, and which lines are accepted or refused, and why |
 | `replay_text` | Each line is replayed once, in order and under its own number. It fails exactly when a line is refused. The nodes that it returns are as the rules say after all of the events. | Which bad line its failure names, and that it returns every change and conflict that was recorded |
-| `replay_file` | It reads only the file that was asked for, and succeeds exactly when that read finished and no line was refused or too long. | Cutting the file into numbered lines, which ones are too long, that it gives what `replay_text` would, and which problem it reports |
+| `replay_file` | It reads only the file that was asked for, and succeeds exactly when that read finished and no line was refused, too long or unfinished. A line is only replayed once it has been checked to end with a line feed. | Cutting the file into numbered lines, which ones are too long, that it gives what `replay_text` would, and which problem it reports |
 | `replay_folder` | It fails only if the folder can't be listed. Every name in the listing gets a report, unless it's hidden or a folder. | That the list has each file's own verdict, in order of name, and nothing else |
 | Printing | Nothing | All of it |
 

@@ -23,13 +23,17 @@ pub type BadLine = trace.BadLine
 pub type Mistake = trace.Mistake
 
 // Why a trace couldn't be replayed.
-pub type Problem = unreadable(io.Error) | malformed(BadLine)
+pub type Problem =
+  | unreadable(io.Error)
+  | malformed(BadLine)
+  | cut_off(Size)  // the number of the last line, which has no line ending
 
 Problem is Shown {
   fn text(self) -> LogLine {
     match self {
       :unreadable(error) => "{error}"
       :malformed(bad) => "{bad}"
+      :cut_off(line) => "line {line}: it has no line ending, so the trace may have been cut off"
     }
   }
 }
@@ -97,7 +101,8 @@ fn report_on(folder: grants.Readable, name: Str, max_line_bytes: Size) -> Report
 }
 
 // Replays one file in the folder or below it. It's read in pieces, so it needn't fit in memory.
-// A line is refused if it has more than `max_line_bytes`, counting its line ending.
+// A line is refused if it has more than `max_line_bytes`, counting its line ending. The last
+// line has to end with a line feed too.
 pub fn replay_file(
   folder: grants.Readable,
   name: Str,
@@ -125,6 +130,7 @@ pub fn replay_file(
     match e {
       io.Error(error) => fail :unreadable(error)
       BadLine(bad) => fail :malformed(bad)
+      UnfinishedLine(last) => fail :cut_off(last.number)
       streams.LineTooLong(long) =>
         fail :malformed(BadLine { line: long.number, mistake: :too_long(max_line_bytes) })
     }
@@ -148,12 +154,17 @@ fn each_line(
   while next_line(edit lines, edit pending, ended: true) { visit(lines.line(), lines.number) }
 }
 
-// This is here for replay_file's claim, which can't name a method of the reader.
+type UnfinishedLine { number: Size }
+
+// Moves to the next whole line, if there is one yet. One with no line feed is refused whatever it
+// holds, since the start of a line can look like a good line that says something else.
 fn next_line(edit lines: streams.LineReader, edit pending: List<u8>, ended: Bool) -> Bool
-    fails streams.LineTooLong {
+    fails streams.LineTooLong | UnfinishedLine {
   claim if succeeds and result { lines.line_with_ending().ends_with("\n") }
 
-  lines.next_from_buffer(edit pending, ended)
+  if not lines.next_from_buffer(edit pending, ended) { return false }
+  if not lines.line_with_ending().ends_with("\n") { fail UnfinishedLine { number: lines.number } }
+  true
 }
 
 // Replays a trace that's already in memory. It fails at the first line that can't be read, since

@@ -1,4 +1,4 @@
-import confinement { BadLine, Report, Timeline }
+import confinement { BadLine, Report, Timeline, Verdict }
 import grants
 import io
 import system { FakeDisk }
@@ -36,7 +36,7 @@ test "hidden files and subfolders are left out, but can be asked for by name" {
 }
 
 test "a bad trace is reported, and doesn't hide the others" {
-  put("a", concat([failed_send, [0xff]]))
+  put("a", concat([failed_send, [0xff], "\n"]))
   put("b", failed_send)
   put("c", failed_send)
   Fs.denied.push("b")
@@ -56,10 +56,13 @@ test "a missing file isn't an empty trace" {
   expect replay_file("a") fails :unreadable(io.Error { reason: :missing, .. })
 }
 
-test "a file of many pieces replays as its text does, with or without a last line ending" {
+test "a file of many pieces replays as its text does, if its last line is whole" {
   cycle = failed_send.repeat(32) + "# größer {"x".repeat(9000)}\r\nrecessive 1408\r\n"
-  text = "\u{feff}" + cycle.repeat(120) + "frame dash 2 errors dash" + each("", "\n")
+  text = "\u{feff}" + cycle.repeat(120) + "frame dash 2 errors dash"
   put("long", text)
+  expect replay_file("long") fails :cut_off(4081)
+
+  put("long", text + "\n")
   expect replay_file("long") == confinement.replay_text(text)
   expect replay_file("long").changes.size == 360 and replay_file("long").nodes.has("dash")
 }
@@ -98,12 +101,16 @@ test "a disk that fails anywhere in a long trace is reported" {
 
 test "every file of a large folder gets its own report" {
   names = List.filled_by(300, i => i.zero_pad(3))
-  for name in names { put(name, "frame ecu{name} 1") }
+  for name in names { put(name, "frame ecu{name} 1\n") }
   expect replay_folder() == names.map(name => replayed(name, "frame ecu{name} 1"))
 }
 
-test "a bad line far into a file is reported by its number, even if it's the last and unfinished" {
-  put("a", "recessive 11\n".repeat(100_000) + "frame brake 1 errors" + each("", "\n"))
+test "a bad line far into a file is reported by its number, and so is an unfinished one" {
+  text = "recessive 11\n".repeat(100_000) + "frame brake 1 errors"
+  put("a", text)
+  expect replay_file("a") fails :cut_off(100_001)
+
+  put("a", text + "\n")
   expect replay_file("a") fails :malformed(BadLine { line: 100_001, mistake: :incomplete })
 }
 
@@ -111,8 +118,9 @@ test "a line can be as long as the caller allows, counting its line ending, and 
   last = "frame brake 1 #{"x".repeat(each(50, 200_000, 3 << 20))}" + each("", "\n", "\r\n")
   put("a", failed_send + last)
   folder = grants.fake_folder()
+  cut_off = Report { name: "a", verdict: :failed(:cut_off(2)) }
   expect confinement.replay_folder(folder.readable, last.size)
-    == [replayed("a", failed_send + last)]
+    == [if last.ends_with("\n") { replayed("a", failed_send + last) } else { cut_off }]
   bad = BadLine { line: 2, mistake: :too_long(last.size - 1) }
   expect confinement.replay_folder(folder.readable, last.size - 1)
     == [Report { name: "a", verdict: :failed(:malformed(bad)) }]
@@ -125,7 +133,7 @@ test "the default limit on a line leaves room for errors at 50,000 nodes" {
 }
 
 test "a problem says what went wrong" {
-  put("a", "\nframe")
+  put("a", "\nframe\n")
   put("b", failed_send)
   Fs.denied.push("b")
   problems = replay_folder().map(report => match report.verdict {
@@ -139,15 +147,18 @@ test "a problem says what went wrong" {
 // What a file and a text could disagree on: where lines end, and what's dropped from them.
 const pieces: List<Text> = ["frame brake 1 errors brake", "\n", "\r", "\u{feff}", " #", "\u{2028}"]
 
-test "every short file replays as its text does, or is refused as that is" {
-  text = List.filled_by(4, _ => each([""] + pieces)).join("")
-  put("a", text)
-  from_text = confinement.replay_text(text) catch bad {
-    expect replay_folder() == [Report { name: "a", verdict: :failed(:malformed(bad)) }]
-    return
-  }
+// What should come of a file that holds this text. Its whole lines are read as a text's are.
+fn verdict_for(text: Str) -> Verdict {
+  whole_lines = if text.find_last('\n') is some(at) { text[..at + 1] } else { "" }
+  timeline = confinement.replay_text(whole_lines) catch bad { return :failed(:malformed(bad)) }
+  if whole_lines != text { return :failed(:cut_off(text.count("\n") + 1)) }
+  :replayed(timeline)
+}
 
-  expect replay_file("a") == from_text
+test "every short file replays as its text does, or is refused for its first problem" {
+  text = List.filled_by(4, _ => each([""] + pieces)).join("") + each("", "\n")
+  put("a", text)
+  expect replay_folder() == [Report { name: "a", verdict: verdict_for(text) }]
 }
 
 test "a file may begin with more than one byte order mark, as a text may" {

@@ -45,7 +45,7 @@ fn replay_folder_within(memory: Int) -> List<Report> {
 
 test "a capture of zeros that's larger than memory doesn't hide the trace beside it" {
   Fs.files["a.bin"] = List.filled(32 << 20, u8(0))
-  Fs.files["b.trace"] = copy "frame brake 1".bytes
+  Fs.files["b.trace"] = copy "frame brake 1\n".bytes
   reports = replay_folder_within(8 << 20)
   expect reports.size == 2
   expect reports[0].verdict is :failed(:malformed(BadLine { line: 1, .. }))

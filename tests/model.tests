@@ -173,7 +173,7 @@ fn expect_agreement(steps: [Step]) -> Model {
   for at, line in printed.lines() { expect line.starts_with(starts[at]) }
 
   // A file in a folder replays the same, down to the order of its nodes, which `==` leaves out.
-  Fs.files["trace"] = copy text.bytes
+  Fs.files["trace"] = concat([text, "\n"])
   expect confinement.replay_folder(grants.fake_folder().readable)
       is [Report { verdict: :replayed(from_file), .. }]
     and from_file == replayed

@@ -1,5 +1,5 @@
 // A recording that was cut off mustn't pass for a whole trace.
-import confinement { Timeline }
+import confinement { BadLine, Timeline }
 import grants
 import system { FakeDisk }
 
@@ -7,9 +7,9 @@ with Fs, Disk, FileInfo, FileControl = FakeDisk.new()
 
 const failed_send = "frame brake 120#0A errors brake\n"
 
-fn replay(contents: [u8]) -> Timeline {
+fn replay(contents: [u8], max_line_bytes: Size = confinement.default_max_line_bytes) -> Timeline {
   Fs.files["a"] = copy contents
-  confinement.replay_file(grants.fake_folder().readable, "a")
+  confinement.replay_file(grants.fake_folder().readable, "a", max_line_bytes)
 }
 
 // Returns the problem as it prints, or none if the file is replayed.
@@ -28,6 +28,34 @@ test "a failed frame that's cut short doesn't pass for a good one" {
   expect whole.nodes["brake"].transmit_errors == 136
 
   expect refusal_of(failed_send.repeat(16) + "frame brake 120#0A") == cut_off_at(17)
+}
+
+test "an unfinished line is cut off, whatever it has in it" {
+  last: [u8] = each(
+    "frame brake 120#0A errors bra".bytes,
+    "frame brake 120#0A err".bytes,
+    "recessive 14".bytes,
+    "# end".bytes,
+    " ".bytes,
+    "recessive 11\r".bytes,
+    "# ö".bytes[..3],
+  )
+
+  expect replay(concat([failed_send.repeat(31), last])) fails :cut_off(32)
+}
+
+test "a bad line before an unfinished one is the one that's reported" {
+  contents = failed_send + "fame brake 1\nframe dash"
+  expect replay(contents) fails :malformed(BadLine { line: 2, mistake: :unknown_event("fame") })
+}
+
+test "an unfinished line that's over the limit is too long" {
+  contents = failed_send + "x".repeat(100)
+  expect replay(contents, 40) fails :malformed(BadLine { line: 2, mistake: :too_long(40) })
+}
+
+test "a text needs no last line ending" {
+  expect confinement.replay_text("frame brake 1 errors brake").nodes["brake"].transmit_errors == 8
 }
 
 // Most of these lines have a beginning that's a good line too, and says something else.
