@@ -1,4 +1,4 @@
-// A recording that was cut off mustn't pass for a whole trace.
+// A recording that was cut off, or never began, mustn't pass for a whole trace.
 import confinement { BadLine, Timeline }
 import grants
 import system { FakeDisk }
@@ -56,6 +56,10 @@ test "an unfinished line that's over the limit is too long" {
 
 test "a text needs no last line ending" {
   expect confinement.replay_text("frame brake 1 errors brake").nodes["brake"].transmit_errors == 8
+}
+
+test "a file that recorded nothing doesn't pass for a bus with no trouble" {
+  expect refusal_of(each("", "# bench run 4\n\n")) == "it has no events"
 }
 
 // Most of these lines have a beginning that's a good line too, and says something else.
