@@ -117,6 +117,9 @@ pub fn replay_file(
       and not (replay_line failed _)
       and not (next_line failed _))
 
+  // A file that recorded nothing never gets a timeline.
+  claim if succeeds { Timeline.record.calls.size > 0 }
+
   // Only whole lines are replayed.
   claim before replay_line(_, _, _) { last next_line returned true }
 

@@ -108,3 +108,17 @@ test "a cut is seen where one piece of a long file ends and the next begins" {
     for size in (1 << power) - 1..=(1 << power) + 1 { expect_cut_is_safe(trace, size) }
   }
 }
+
+// Lines that record nothing, and events that leave no more mark on a timeline than those do.
+const idle_lines: List<Text> = ["", "\n", "\r\n", " \t\u{a0}\n", "# frame brake 1\n"]
+const slight_events: List<Text> = ["recessive 0\r\n", "dominant 0\n", "recessive 11 # idle\n"]
+
+test "a file gets a timeline exactly when it has an event, wherever that is" {
+  event = each(["", failed_send] + slight_events)
+  text = each("", "\u{feff}\n") + each(idle_lines) + event + each(idle_lines) + each(idle_lines)
+  if event.is_empty() {
+    expect refusal_of(text) == "it has no events"
+  } else {
+    expect replay(text) == confinement.replay_text(text)
+  }
+}
