@@ -21,6 +21,7 @@ SPEC.md leaves these open. Each has the answer that the package gives today.
 6. A trace that can't be read is reported. It never passes for a healthy bus, and never hides the other traces.
 7. My traces are only read, and nothing outside the folder is.
 8. If a good trace file is cut at any byte, I get either a refusal or the timeline of the whole lines before the cut. Part of a line never counts as an event.
+9. A file with no events never gets a timeline.
 
 ## Other rules
 - Every node starts each trace error-active, with both counters at zero. Traces don't affect each other.

@@ -23,7 +23,7 @@ fn main() {
 
 | Call | What it replays |
 |-|-|
-| `replay_folder(folder)` | Each file directly in the folder whose name doesn't begin with a dot, in order of name. A file that can't be read, or has a bad line, gets a report that says so. |
+| `replay_folder(folder)` | Each file directly in the folder whose name doesn't begin with a dot, in order of name. A file that can't be read, has a bad line, was cut off or has no events gets a report that says so. |
 | `replay_file(folder, name)` | One file in the folder or below it. |
 | `replay_text(text)` | A trace that's already in memory. |
 
@@ -53,7 +53,11 @@ A frame has its sender, one word of your choice for what was sent, and the nodes
 
 Only `recessive` lines count toward recovery, so record the gaps between frames. Neighboring ones join up, 22 bits in a row are two runs, and a frame or a dominant bit loses the unfinished run. NOTES.md lists the other choices that the spec left open.
 
-A file that isn't empty must end with a line feed. Otherwise it's refused as `:cut_off(line)`, with the number of its last line, whatever that line has in it. A bad line before it is reported instead, and an unfinished line that's over the limit is reported as too long. A cut that falls exactly at the end of a line can't be seen, and gives the timeline of the lines before it. `replay_text` needs no last line ending.
+Two rules catch a recording that was cut off, or never began. They're for files, so `replay_text` has neither.
+- A file that isn't empty must end with a line feed. Otherwise it's refused as `:cut_off(line)`, with the number of its last line, whatever that line has in it. A bad line before it is reported instead, and an unfinished line that's over the limit is reported as too long.
+- A file that has no event, and no other problem, is refused as `:no_events`. Any `frame`, `recessive` or `dominant` line is an event, even with a count of 0.
+
+A cut that falls exactly at the end of a line can't be seen, so the lines before it pass for the whole trace.
 
 Files are read a line at a time. The work grows with lines times nodes, and the memory with changes and conflicts. Ten million good frames among 32 nodes (400 MB) took 7 seconds and under 15 MB of memory, and 440,000 changes among 110 nodes took 56 MB. Printing those took 740 MB, since each change is printed with all of its frame's errors.
 
@@ -73,10 +77,10 @@ Around that function, the proofs go this far:
 |-|-|-|
 | Reading a line | If a line's words are accepted, its event has just the sender, content, set of errors or count that they spell. | Finding the words, dropping comments, the order of a frame's errors, and which lines are accepted or refused, and why |
 | `replay_text` | Each line is replayed once, in order and under its own number. It fails exactly when a line is refused. The nodes that it returns are as the rules say after all of the events. | Which bad line its failure names, and that it returns every change and conflict that was recorded |
-| `replay_file` | It reads only the file that was asked for, and succeeds exactly when that read finished and no line was refused, too long or unfinished. A line is only replayed once it has been checked to end with a line feed. | Cutting the file into numbered lines, which ones are too long, that it gives what `replay_text` would, and which problem it reports |
+| `replay_file` | It reads only the file that was asked for, and succeeds exactly when that read finished, no line was refused, too long or unfinished, and at least one event was replayed. A line is only replayed once it has been checked to end with a line feed. | Cutting the file into numbered lines, which ones are too long or unfinished, that it gives what `replay_text` would, and which problem it reports |
 | `replay_folder` | It fails only if the folder can't be listed. Every name in the listing gets a report, unless it's hidden or a folder. | That the list has each file's own verdict, in order of name, and nothing else |
 | Printing | Nothing | All of it |
 
-The tests include a comparison with a separate model that goes bit by bit, every short file against its text, limits on memory, a disk that fails at each point of a long file, and a million frames in a real folder.
+The tests include a comparison with a separate model that goes bit by bit, every short file against its text, traces that are cut at every byte, limits on memory, a disk that fails at each point of a long file, and a million frames in a real folder.
 
-The compiler checks that the package uses nothing outside itself but reading files, and that it only does so by listing and reading through a handle. That a name or a link can't lead out of the folder is checked at run time, by the handle. The proofs are about calls that return, so they don't rule out running out of memory, and a check at run time stops a receive counter from overflowing 64 bits.
+The compiler checks that the package uses nothing outside itself but reading files, and that it only does so by listing and reading through a handle. That a name or a link can't lead out of the folder is checked at run time, by the handle. The proofs are about calls that return, so they don't rule out running out of memory, and checks at run time stop a receive counter, and a file's count of events, from overflowing 64 bits.

@@ -27,6 +27,7 @@ pub type Problem =
   | unreadable(io.Error)
   | malformed(BadLine)
   | cut_off(Size)  // the number of the last line, which has no line ending
+  | no_events
 
 Problem is Shown {
   fn text(self) -> LogLine {
@@ -34,6 +35,7 @@ Problem is Shown {
       :unreadable(error) => "{error}"
       :malformed(bad) => "{bad}"
       :cut_off(line) => "line {line}: it has no line ending, so the trace may have been cut off"
+      :no_events => "it has no events"
     }
   }
 }
@@ -102,7 +104,7 @@ fn report_on(folder: grants.Readable, name: Str, max_line_bytes: Size) -> Report
 
 // Replays one file in the folder or below it. It's read in pieces, so it needn't fit in memory.
 // A line is refused if it has more than `max_line_bytes`, counting its line ending. The last
-// line has to end with a line feed too.
+// line has to end with a line feed too, and the file has to have an event.
 pub fn replay_file(
   folder: grants.Readable,
   name: Str,
@@ -112,24 +114,20 @@ pub fn replay_file(
   claim before grants.Readable.read_with(_, asked, _) { asked == name }
 
   // A read that stops early never passes for the whole trace, and nor does one with a bad line.
-  claim succeeds
+  claim (succeeds or fails :no_events)
     == (grants.Readable.read_with returned _
       and not (replay_line failed _)
       and not (next_line failed _))
 
-  // A file that recorded nothing never gets a timeline.
+  // A file that recorded nothing never gets a timeline, and no other is said to have no events.
   claim if succeeds { Timeline.record.calls.size > 0 }
+  claim if fails :no_events { Timeline.record.calls.size == 0 }
 
   // Only whole lines are replayed.
   claim before replay_line(_, _, _) { last next_line returned true }
 
   var replayed = Timeline()
-  each_line(
-    folder,
-    name,
-    max_line_bytes,
-    (bytes, line) => replay_line(edit replayed, bytes, line),
-  ) catch e {
+  events = replay_lines(edit replayed, folder, name, max_line_bytes) catch e {
     match e {
       io.Error(error) => fail :unreadable(error)
       BadLine(bad) => fail :malformed(bad)
@@ -139,22 +137,44 @@ pub fn replay_file(
     }
   }
 
+  if events == 0 { fail :no_events }
   replayed
 }
 
-fn each_line(
+// Returns the number of events. The timeline can't say, since an idle bus leaves no mark on it.
+fn replay_lines(
+  edit replayed: Timeline,
   folder: grants.Readable,
   name: Str,
   max_line_bytes: Size,
-  visit: fn([u8], Size) fails BadLine,
-) {
-  var lines = streams.LineReader.new_fail_fast(max_line_bytes), pending = List<u8>()
+) -> Int {
+  claim if succeeds { result == Timeline.record.calls.size }
+
+  var lines = streams.LineReader.new_fail_fast(max_line_bytes), pending = List<u8>(), events = 0
   folder.read_with(name, chunk => {
     pending.extend(chunk)
-    while next_line(edit lines, edit pending, ended: false) { visit(lines.line(), lines.number) }
+    replay_pending(edit replayed, edit events, edit lines, edit pending, ended: false)
   })
 
-  while next_line(edit lines, edit pending, ended: true) { visit(lines.line(), lines.number) }
+  replay_pending(edit replayed, edit events, edit lines, edit pending, ended: true)
+  events
+}
+
+// Replays the whole lines that have been read so far, and counts their events.
+fn replay_pending(
+  edit replayed: Timeline,
+  edit events: Int,
+  edit lines: streams.LineReader,
+  edit pending: List<u8>,
+  ended: Bool,
+) {
+  claim if succeeds { events == old events + Timeline.record.calls.size }
+
+  while next_line(edit lines, edit pending, ended) {
+    invariant events == old events + Timeline.record.calls.size
+
+    if replay_line(edit replayed, lines.line(), lines.number) { events += 1 }
+  }
 }
 
 type UnfinishedLine { number: Size }
@@ -192,13 +212,14 @@ pub fn replay_text(text: Str) -> Timeline fails BadLine uses nothing {
     invariant replay_line.calls.size == index
     invariant replayed.is_replay_of(events_in(lines[..index]))
 
-    replay_line(edit replayed, line, index + 1)
+    _ = replay_line(edit replayed, line, index + 1)
   }
 
   replayed
 }
 
-fn replay_line(edit replayed: Timeline, bytes: [u8], line: Size) fails BadLine {
+// Returns whether the line had an event.
+fn replay_line(edit replayed: Timeline, bytes: [u8], line: Size) -> Bool fails BadLine {
   claim before trace.parse_line(parsed, number) { parsed == bytes and number == line }
   claim before Timeline.record(_, number, event) {
     number == line and last trace.parse_line returned some(parsed) and identical(parsed, event)
@@ -207,13 +228,16 @@ fn replay_line(edit replayed: Timeline, bytes: [u8], line: Size) fails BadLine {
   claim trace.parse_line.calls.size == 1
   claim fails == (trace.parse_line failed _)
   claim Timeline.record.calls.size == Int(trace.parse_line returned some(_))
+  claim if succeeds { Timeline.record.calls.size == Int(result) }
   claim every past: List<trace.Event> {
     if succeeds and (old replayed).is_replay_of(past) {
       replayed.is_replay_of(past + event_on(bytes, line))
     }
   }
 
-  if trace.parse_line(bytes, line) is some(event) { replayed.record(line, event) }
+  event = trace.parse_line(bytes, line) else return false
+  replayed.record(line, event)
+  true
 }
 
 spec fn event_on(bytes: [u8], line: Size) -> [trace.Event] {
@@ -221,6 +245,8 @@ spec fn event_on(bytes: [u8], line: Size) -> [trace.Event] {
 }
 
 spec fn events_in(lines: [Str]) -> [trace.Event] {
+  claim result.size <= lines.size
+
   last = lines.last() else return []
   number = Size.of(lines.size) else return []
   events_in(lines[..lines.size - 1]) + event_on(last, number)

@@ -29,6 +29,25 @@ not replayed: "pipe": it's a pipe, a socket or a device that can't be used here
 at the end: brake is error-active (tx 0, rx 0)
 END
 
+# A recording that was cut off, and one that never began, are refused beside a whole one.
+mkdir "$work/cut"
+awk 'BEGIN { for (i = 0; i < 32; i++) print "frame brake 120#0A errors brake" }' > "$work/cut/c"
+{ head -n 16 "$work/cut/c"; printf 'frame brake 120#0A'; } > "$work/cut/a"
+: > "$work/cut/b"
+status=0
+"$work/demo" "$work/cut" > "$work/out" || status=$?
+test "$status" = 1
+diff - "$work/out" <<'END'
+== a
+not replayed: line 17: it has no line ending, so the trace may have been cut off
+== b
+not replayed: it has no events
+== c
+line 16: brake error-active -> error-passive (tx 128, rx 0) on frame 120#0A from brake, with errors at brake
+line 32: brake error-passive -> bus-off (tx 256, rx 0) on frame 120#0A from brake, with errors at brake
+at the end: brake is bus-off (tx 256, rx 0), and has seen 0 of 128 recessive runs
+END
+
 # A million frames, in which 31,250 times one of 32 nodes goes bus-off and recovers.
 mkdir "$work/long"
 awk 'BEGIN {

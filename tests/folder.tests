@@ -152,7 +152,9 @@ fn verdict_for(text: Str) -> Verdict {
   whole_lines = if text.find_last('\n') is some(at) { text[..at + 1] } else { "" }
   timeline = confinement.replay_text(whole_lines) catch bad { return :failed(:malformed(bad)) }
   if whole_lines != text { return :failed(:cut_off(text.count("\n") + 1)) }
-  :replayed(timeline)
+
+  // The only event that the pieces can spell is a frame, which names a node.
+  if timeline.nodes.is_empty() { :failed(:no_events) } else { :replayed(timeline) }
 }
 
 test "every short file replays as its text does, or is refused for its first problem" {

@@ -174,10 +174,15 @@ fn expect_agreement(steps: [Step]) -> Model {
 
   // A file in a folder replays the same, down to the order of its nodes, which `==` leaves out.
   Fs.files["trace"] = concat([text, "\n"])
-  expect confinement.replay_folder(grants.fake_folder().readable)
-      is [Report { verdict: :replayed(from_file), .. }]
-    and from_file == replayed
-    and "{from_file}" == printed
+  reports = confinement.replay_folder(grants.fake_folder().readable)
+  if model.lines.is_empty() {
+    expect reports is [Report { verdict: :failed(:no_events), .. }]
+  } else {
+    expect reports is [Report { verdict: :replayed(from_file), .. }]
+      and from_file == replayed
+      and "{from_file}" == printed
+  }
+
   model
 }
 

@@ -62,6 +62,28 @@ test "a file that recorded nothing doesn't pass for a bus with no trouble" {
   expect refusal_of(each("", "# bench run 4\n\n")) == "it has no events"
 }
 
+test "a header that's unfinished is cut off, though the file has no events either" {
+  expect replay("# bench run 4") fails :cut_off(1)
+}
+
+test "a stretch of no bits is an event" {
+  timeline = replay("recessive 0\r\n")
+  expect timeline.nodes.is_empty() and timeline.changes.is_empty()
+}
+
+test "a file that's cut off or empty doesn't hide the trace beside it" {
+  Fs.files["a"] = concat([failed_send.repeat(16), "frame brake 120#0A"])
+  Fs.files["b"] = []
+  Fs.files["c"] = copy failed_send.repeat(32).bytes
+  reports = confinement.replay_folder(grants.fake_folder().readable)
+  expect reports.map(report => report.name) == ["a", "b", "c"]
+  expect reports[0].verdict == :failed(:cut_off(17))
+  expect reports[1].verdict == :failed(:no_events)
+  expect reports[2].verdict is :replayed(timeline)
+    and timeline.changes.map(change => (change.line, change.node, change.to))
+      == [(16, "brake", :error_passive), (32, "brake", :bus_off)]
+}
+
 // Most of these lines have a beginning that's a good line too, and says something else.
 type Line = frame(u8, Set<u8>) | recessive(u16) | dominant(u16) | comment | blank
 type Ending = lf | crlf | comment_and_lf
@@ -85,10 +107,12 @@ fn written(line: Line, ending: Ending) -> Text {
 // Cuts a good trace after this many bytes, and expects its whole lines or else a refusal.
 fn expect_cut_is_safe(trace: Str, size: Size) {
   kept = trace.bytes[..size]
-  if kept.is_empty() or kept.ends_with("\n") {
+  if not kept.is_empty() and not kept.ends_with("\n") {
+    expect refusal_of(kept) == cut_off_at(kept.count(byte => byte == '\n') + 1)
+  } else if ["frame", "recessive", "dominant"].any(keyword => kept.contains(keyword)) {
     expect replay(kept) == confinement.replay_text(trace[..size])
   } else {
-    expect refusal_of(kept) == cut_off_at(kept.count(byte => byte == '\n') + 1)
+    expect replay(kept) fails :no_events
   }
 }
 
