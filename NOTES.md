@@ -1,16 +1,7 @@
 # Notes
 
 ## Open questions
-SPEC.md leaves these open. Each has the answer that the package gives today.
-
-1. **What does a trace look like?** There's no format and no sample, so the package has its own, which README.md gives.
-2. **Does a frame's own tail count toward recovery?** On CAN each frame ends in 11 recessive bits, but this bus is invented. Only the recessive bits that the trace records count, and a frame breaks the run in progress.
-3. **Is a long recessive stretch one run or several?** Several, which don't overlap: 22 bits are two runs, and 1,408 are all 128.
-4. **Who gets a success when a frame had an error somewhere?** Every node at which the trace records no error, even if the sender had one. A success comes off the counter for the node's part in the frame: transmit for the sender, and receive for the others.
-5. **What if the trace has a bus-off node sending, or seeing an error?** Its counters stay as they are, the other nodes count the frame as usual, and the timeline lists it as a conflict. Refusing the trace would hide the very fault that an engineer is looking for.
-6. **Which frame causes a recovery?** None does, so the timeline gives the line and the bit that completed the 128th run.
-8. **Should a trace have to declare its nodes?** It doesn't, and capitals matter. So `frame brake 1 errors Brake` is a success for brake and a receive error at a new node, and the only sign is that node's name in the timeline.
-9. **Should each printed change list all of its frame's errors?** It does, so that each line can be read alone. But noise that 110 nodes all saw turned a trace of 1.4 MB into 208 MB of text. The list could be printed once for each frame.
+There are none.
 
 ## Rules that must always hold
 1. My node's counters are exact: 8 more for a transmit error, 1 more for a receive error, 1 less for a success, and never below zero.
@@ -24,6 +15,16 @@ SPEC.md leaves these open. Each has the answer that the package gives today.
 9. A file with no events never gets a timeline.
 
 ## Other rules
+- A trace is in the package's own format, which README.md gives.
+- Only the recessive bits that the trace records count toward recovery. A frame's own tail doesn't.
+- A long recessive stretch is several runs, which don't overlap: 22 bits are two runs, and 1,408 are all 128.
+- The trace alone says who saw an error. A frame is a success for every node at which it records none, even if the sender had one.
+- A success comes off the counter for the node's part in the frame: transmit for the sender, and receive for the others.
+- If the trace has a bus-off node sending or seeing an error, its counters stay as they are, the other nodes count the frame as usual, and the timeline lists a conflict. The trace isn't refused.
+- No frame causes a recovery, so the timeline gives the line and the bit that completed the 128th run.
+- A trace doesn't declare its nodes, and capitals matter. So `frame brake 1 errors Brake` is a success for brake and a receive error at a new node.
+- Each printed change lists all of its frame's errors, so that each line can be read alone.
+- A file's line is refused if it's over 1 MiB, counting its line ending, unless the caller sets another limit.
 - Every node starts each trace error-active, with both counters at zero. Traces don't affect each other.
 - The receive counter has no ceiling, and a success only ever takes 1 off it.
 - A dominant bit or a frame loses the unfinished run, but not the runs that were complete.

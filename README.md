@@ -51,7 +51,7 @@ dominant 6                            # 6 dominant bits outside any frame
 
 A frame has its sender, one word of your choice for what was sent, and the nodes that had an error, if any. It's a success for every other node. Nodes needn't be declared, and their names are made of ASCII letters, digits, `_`, `-` and `.`. A count of bits can be 0 to 2^56.
 
-Only `recessive` lines count toward recovery, so record the gaps between frames. Neighboring ones join up, 22 bits in a row are two runs, and a frame or a dominant bit loses the unfinished run. NOTES.md lists the other choices that the spec left open.
+Only `recessive` lines count toward recovery, so record the gaps between frames. Neighboring ones join up, 22 bits in a row are two runs, and a frame or a dominant bit loses the unfinished run. NOTES.md lists the other rules that the spec doesn't give.
 
 Two rules catch a recording that was cut off, or never began. They're for files, so `replay_text` has neither.
 - A file that isn't empty must end with a line feed. Otherwise it's refused as `:cut_off(line)`, with the number of its last line, whatever that line has in it. A bad line before it is reported instead, and an unfinished line that's over the limit is reported as too long.
