@@ -208,8 +208,9 @@ pub fn replay_text(text: Str) -> Timeline fails BadLine uses nothing {
 
   var replayed = Timeline()
   for index, line in text.lines() {
-    // The timeline so far is the replay of the lines so far.
     invariant replay_line.calls.size == index
+
+    // The timeline so far is the replay of the lines so far.
     invariant replayed.is_replay_of(events_in(lines[..index]))
 
     _ = replay_line(edit replayed, line, index + 1)
