@@ -13,6 +13,8 @@ There are none.
 7. My traces are only read, and nothing outside the folder is.
 8. If a good trace file is cut at any byte, I get either a refusal or the timeline of the whole lines before the cut. Part of a line never counts as an event.
 9. A file with no events never gets a timeline.
+10. Every bus-off has exactly one outage, with its node, its line and its recovery's line as in the timeline, and there are no other outages.
+11. An outage adds up. Eight times its failed sends, less its good ones, is exactly the transmit counter at the bus-off, and its identifiers' counts sum to its failed sends and its sends.
 
 ## Other rules
 - A trace is in the package's own format, which README.md gives.
@@ -34,3 +36,13 @@ There are none.
 - Any Unicode space parts two words, even a no-break space.
 - Line and paragraph separators, and marks that change the direction of text, are refused as control characters, even in a comment.
 - Byte order marks at the very start of a trace are ignored.
+- Outages are in the order that their nodes went bus-off.
+- A climb runs from the failed send that last took the node's transmit counter up from zero to the bus-off, and includes both. What a node sends while bus-off is in no climb.
+- A send failed exactly when its sender had an error. Its witnesses are the other nodes that had an error in that frame and weren't bus-off, so a good send has none.
+- A frame's identifier is its content before the first `#`, or all of it if there's none. Capitals matter.
+- A climb lists every identifier that the node sent in it. The most failures come first, and ties go by which was sent first in the climb.
+- A climb's witnesses go by how many failed sends each saw, the most first, and ties are in the order that the trace first named the nodes.
+- The time away counts every frame after the bus-off and before the recovery or the trace's end, whoever sent it, and only the node's own conflicts.
+- A printed outage has its first ten identifiers and the number of the rest, and every witness.
+- Finding outages may take memory for each outage, and for each different identifier and witness in a climb. It takes none for each send, and keeps none for a climb that fell back to zero.
+- Two timelines are equal if their changes, conflicts, nodes and outages are. A climb that never reached bus-off is no part of one.
