@@ -9,6 +9,8 @@ import grants
 import io
 import streams
 import ./node
+import ./outage
+import ./replay { Replay }
 import ./timeline
 import ./trace
 
@@ -16,6 +18,8 @@ pub type Timeline = timeline.Timeline
 pub type Change = timeline.Change
 pub type Cause = timeline.Cause
 pub type Conflict = timeline.Conflict
+pub type Outage = outage.Outage
+pub type TimeAway = outage.TimeAway
 pub type Node = node.Node
 pub type State = node.State
 pub type Frame = trace.Frame
@@ -126,7 +130,7 @@ pub fn replay_file(
   // Only whole lines are replayed.
   claim before replay_line(_, _, _) { last next_line returned true }
 
-  var replayed = Timeline()
+  var replayed = Replay()
   events = replay_lines(edit replayed, folder, name, max_line_bytes) catch e {
     match e {
       io.Error(error) => fail :unreadable(error)
@@ -138,12 +142,12 @@ pub fn replay_file(
   }
 
   if events == 0 { fail :no_events }
-  replayed
+  replayed.finish()
 }
 
 // Returns the number of events. The timeline can't say, since an idle bus leaves no mark on it.
 fn replay_lines(
-  edit replayed: Timeline,
+  edit replayed: Replay,
   folder: grants.Readable,
   name: Str,
   max_line_bytes: Size,
@@ -162,7 +166,7 @@ fn replay_lines(
 
 // Replays the whole lines that have been read so far, and counts their events.
 fn replay_pending(
-  edit replayed: Timeline,
+  edit replayed: Replay,
   edit events: Int,
   edit lines: streams.LineReader,
   edit pending: List<u8>,
@@ -206,21 +210,21 @@ pub fn replay_text(text: Str) -> Timeline fails BadLine uses nothing {
   claim fails == (replay_line failed _)
   claim if succeeds { result.is_replay_of(events_in(lines)) }
 
-  var replayed = Timeline()
+  var replayed = Replay()
   for index, line in text.lines() {
     invariant replay_line.calls.size == index
 
     // The timeline so far is the replay of the lines so far.
-    invariant replayed.is_replay_of(events_in(lines[..index]))
+    invariant replayed.timeline.is_replay_of(events_in(lines[..index]))
 
     _ = replay_line(edit replayed, line, index + 1)
   }
 
-  replayed
+  replayed.finish()
 }
 
 // Returns whether the line had an event.
-fn replay_line(edit replayed: Timeline, bytes: [u8], line: Size) -> Bool fails BadLine {
+fn replay_line(edit replayed: Replay, bytes: [u8], line: Size) -> Bool fails BadLine {
   claim before trace.parse_line(parsed, number) { parsed == bytes and number == line }
   claim before Timeline.record(_, number, event) {
     number == line and last trace.parse_line returned some(parsed) and identical(parsed, event)
@@ -231,8 +235,8 @@ fn replay_line(edit replayed: Timeline, bytes: [u8], line: Size) -> Bool fails B
   claim Timeline.record.calls.size == Int(trace.parse_line returned some(_))
   claim if succeeds { Timeline.record.calls.size == Int(result) }
   claim every past: List<trace.Event> {
-    if succeeds and (old replayed).is_replay_of(past) {
-      replayed.is_replay_of(past + event_on(bytes, line))
+    if succeeds and (old replayed).timeline.is_replay_of(past) {
+      replayed.timeline.is_replay_of(past + event_on(bytes, line))
     }
   }
 

@@ -1,5 +1,6 @@
 // Shows each event of a trace to every node, and keeps the changes of state that follow.
 import ./node { Node, Outcome, State }
+import ./outage { Outage }
 import ./rules {
   Expected, Level, complete_runs, ends_128th_run, expected_node, levels_of, stretch,
   trailing_recessive,
@@ -32,6 +33,7 @@ pub type Timeline {
   pub readonly changes: List<Change> = [],  // oldest first
   pub readonly conflicts: List<Conflict> = [],
   pub readonly nodes: Map<Text, Node> = Map(),  // each node as the trace left it
+  pub readonly outages: List<Outage> = [],      // one for each change to bus-off, in the same order
 }
   // No node goes quiet without an explanation: each is in the state that its latest change gave it.
   claim every name, node in @nodes { node.state() == latest_state(@changes, name) }
@@ -48,6 +50,10 @@ internal fn Timeline.new() -> Timeline {
   claim result.nodes.is_empty() and result.changes.is_empty() and result.conflicts.is_empty()
 
   Timeline {}
+}
+
+internal fn Timeline.with_outages(take self, take outages: List<Outage>) -> Timeline {
+  Timeline { ..self, outages }
 }
 
 internal fn Timeline.record(edit self, line: Size, event: Event) {

@@ -1,6 +1,6 @@
 // Compares the package with a model that's written from the spec's words. The model knows all of
 // its nodes from the start, and goes one bit at a time.
-import confinement { Change, Conflict, Frame, Report, State }
+import confinement { Change, Conflict, Frame, Outage, Report, State, TimeAway }
 import grants
 import system { FakeDisk }
 
@@ -52,6 +52,7 @@ data Model {
   lines: List<Text> = [],
   changes: List<Change> = [],
   conflicts: List<Conflict> = [],
+  frames: List<(Size, Frozen<Frame>)> = [],  // each with its line
 }
 
 fn Model.mention(edit self, name: Str) {
@@ -66,6 +67,7 @@ fn Model.frame(edit self, sender: Str, errors_at: [Text]) {
   frame = Frozen.of(Frame { sender, content: "id{@lines.size}", errors_at: Set.of(errors_at) })
   errors = if errors_at.is_empty() { "" } else { "errors {errors_at.join(" ")}" }
   @lines.push("frame {sender} {frame.content} {errors}")
+  @frames.push((@lines.size, frame))
   @mention(sender)
   for name in errors_at {
     if name != sender { @mention(name) }
@@ -126,6 +128,23 @@ fn Model.follow(edit self, step: Step) {
   }
 }
 
+// Outages are worked out afterward, by counting through the whole trace as an engineer would.
+fn Model.outages(self) -> List<Outage> {
+  @changes
+    .filter(change => change.to == :bus_off)
+    .map(off => Outage { node: off.node, line: off.line, away: @time_away(off) })
+}
+
+fn Model.time_away(self, off: Change) -> TimeAway {
+  recovery = @changes.first_where(change => change.node == off.node and change.line > off.line)
+  end = recovery?.line else (@lines.size + 1)
+  TimeAway {
+    recovery_line: recovery?.line,
+    frames: @frames.count(((line, _)) => off.line < line < end),
+    conflicts: @conflicts.count(each => each.node == off.node and off.line < each.line < end),
+  }
+}
+
 // A line's conflicts are printed before its changes.
 fn Model.starts_of_printed_lines(self) -> List<Text> {
   conflicts = @conflicts.group_by(conflict => conflict.line)
@@ -160,6 +179,7 @@ fn expect_agreement(steps: [Step]) -> Model {
   replayed = confinement.replay_text(text)
   expect replayed.changes == model.changes
   expect replayed.conflicts == model.conflicts
+  expect replayed.outages == model.outages()
   expect replayed.nodes.keys() == model.nodes[..model.named].map(node => node.name)
   for expected in model.nodes[..model.named] {
     node = replayed.nodes[expected.name]

@@ -1,0 +1,48 @@
+// What a caller is told about each time that a node went bus-off.
+
+pub data Outage {
+  node: Text,
+  line: Size,  // where it went bus-off
+  away: TimeAway = TimeAway {},
+}
+
+// The time after a bus-off, and before the node's recovery or the end of the trace.
+pub data TimeAway {
+  recovery_line: Size? = none,  // none if the trace ended first
+  frames: Int = 0,              // whoever sent them
+  conflicts: Int = 0,           // only the node's own
+}
+
+// The outages so far. Those that haven't ended are still counting their time away.
+internal type OutageLog {
+  internal readonly outages: List<Outage> = [],
+  ongoing: Map<Text, Size> = Map(),  // each bus-off node's position in `outages`
+}
+
+internal fn OutageLog.new() -> OutageLog { OutageLog {} }
+
+internal fn OutageLog.begin(edit self, node: Str, line: Size) {
+  @ongoing[node] = @outages.size
+  @outages.push(Outage { node, line })
+}
+
+internal fn OutageLog.end(edit self, node: Str, line: Size) {
+  at = @ongoing.swap_remove(node) else panic("only a bus-off node recovers")
+  time_away(edit @outages, at).recovery_line = line
+}
+
+internal fn OutageLog.count_frame(edit self) {
+  for _, at in @ongoing { time_away(edit @outages, at).frames += 1 }
+}
+
+internal fn OutageLog.count_conflict(edit self, node: Str) {
+  at = @ongoing.get(node) else panic("only a bus-off node has a conflict")
+  time_away(edit @outages, at).conflicts += 1
+}
+
+internal fn OutageLog.into_outages(take self) -> List<Outage> { @outages }
+
+fn time_away(edit outages: [Outage], at: Size) -> edit TimeAway {
+  edit outage = outages.get(at) else panic("an outage is never removed")
+  outage.away
+}

@@ -1,0 +1,39 @@
+// A replay that's under way. It adds each event to the timeline, and follows the outages.
+import ./outage { OutageLog }
+import ./timeline { Change, Timeline }
+import ./trace { Event }
+
+// What's only needed along the way stays out of the timeline, since callers keep and compare those.
+internal type Replay { internal readonly timeline: Timeline, log: OutageLog }
+
+internal fn Replay.new() -> Replay { Replay { timeline: Timeline(), log: OutageLog() } }
+
+internal fn Replay.record(edit self, line: Size, event: Event) {
+  earlier_changes = @timeline.changes.size
+  earlier_conflicts = @timeline.conflicts.size
+
+  // This comes first, since the frame that silences a node isn't part of its time away.
+  if event is :frame(_) { @log.count_frame() }
+
+  @timeline.record(line, event)
+  for at in earlier_conflicts..@timeline.conflicts.size {
+    @log.count_conflict(@timeline.conflicts[at].node)
+  }
+
+  for at in earlier_changes..@timeline.changes.size {
+    follow_change(edit @log, @timeline.changes[at])
+  }
+}
+
+internal fn Replay.finish(take self) -> Timeline {
+  Replay { timeline, log } = take self
+  timeline.with_outages(log.into_outages())
+}
+
+fn follow_change(edit log: OutageLog, change: Change) {
+  if change.to == :bus_off {
+    log.begin(change.node, change.line)
+  } else if change.from == :bus_off {
+    log.end(change.node, change.line)
+  }
+}
