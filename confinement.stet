@@ -8,6 +8,7 @@ must only panic explicitly
 import grants
 import io
 import streams
+import ./climb
 import ./node
 import ./outage
 import ./replay { Replay }
@@ -19,6 +20,8 @@ pub type Change = timeline.Change
 pub type Cause = timeline.Cause
 pub type Conflict = timeline.Conflict
 pub type Outage = outage.Outage
+pub type Climb = climb.Climb
+pub type Identifier = climb.Identifier
 pub type TimeAway = outage.TimeAway
 pub type Node = node.Node
 pub type State = node.State

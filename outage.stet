@@ -1,8 +1,10 @@
 // What a caller is told about each time that a node went bus-off.
+import ./climb { Climb }
 
 pub data Outage {
   node: Text,
   line: Size,  // where it went bus-off
+  climb: Climb,
   away: TimeAway = TimeAway {},
 }
 
@@ -21,9 +23,9 @@ internal type OutageLog {
 
 internal fn OutageLog.new() -> OutageLog { OutageLog {} }
 
-internal fn OutageLog.begin(edit self, node: Str, line: Size) {
+internal fn OutageLog.begin(edit self, node: Str, line: Size, take climb: Climb) {
   @ongoing[node] = @outages.size
-  @outages.push(Outage { node, line })
+  @outages.push(Outage { node, line, climb })
 }
 
 internal fn OutageLog.end(edit self, node: Str, line: Size) {

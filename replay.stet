@@ -1,19 +1,25 @@
 // A replay that's under way. It adds each event to the timeline, and follows the outages.
+import ./climb { Climbs }
 import ./outage { OutageLog }
 import ./timeline { Change, Timeline }
 import ./trace { Event }
 
 // What's only needed along the way stays out of the timeline, since callers keep and compare those.
-internal type Replay { internal readonly timeline: Timeline, log: OutageLog }
+internal type Replay { internal readonly timeline: Timeline, climbs: Climbs, log: OutageLog }
 
-internal fn Replay.new() -> Replay { Replay { timeline: Timeline(), log: OutageLog() } }
+internal fn Replay.new() -> Replay {
+  Replay { timeline: Timeline(), climbs: Climbs(), log: OutageLog() }
+}
 
 internal fn Replay.record(edit self, line: Size, event: Event) {
   earlier_changes = @timeline.changes.size
   earlier_conflicts = @timeline.conflicts.size
 
-  // This comes first, since the frame that silences a node isn't part of its time away.
-  if event is :frame(_) { @log.count_frame() }
+  // This comes first, since the frame that silences a node is in its climb and not its time away.
+  if event is :frame(frame) {
+    @climbs.count_send(line, frame, @timeline.nodes)
+    @log.count_frame()
+  }
 
   @timeline.record(line, event)
   for at in earlier_conflicts..@timeline.conflicts.size {
@@ -21,18 +27,15 @@ internal fn Replay.record(edit self, line: Size, event: Event) {
   }
 
   for at in earlier_changes..@timeline.changes.size {
-    follow_change(edit @log, @timeline.changes[at])
+    follow_change(edit @log, edit @climbs, @timeline.changes[at])
   }
 }
 
-internal fn Replay.finish(take self) -> Timeline {
-  Replay { timeline, log } = take self
-  timeline.with_outages(log.into_outages())
-}
+internal fn Replay.finish(take self) -> Timeline { @timeline.with_outages(@log.into_outages()) }
 
-fn follow_change(edit log: OutageLog, change: Change) {
+fn follow_change(edit log: OutageLog, edit climbs: Climbs, change: Change) {
   if change.to == :bus_off {
-    log.begin(change.node, change.line)
+    log.begin(change.node, change.line, climbs.finish(change.node))
   } else if change.from == :bus_off {
     log.end(change.node, change.line)
   }

@@ -1,6 +1,6 @@
 // Compares the package with a model that's written from the spec's words. The model knows all of
 // its nodes from the start, and goes one bit at a time.
-import confinement { Change, Conflict, Frame, Outage, Report, State, TimeAway }
+import confinement { Change, Climb, Conflict, Frame, Identifier, Outage, Report, State, TimeAway }
 import grants
 import system { FakeDisk }
 
@@ -45,6 +45,14 @@ fn ModelNode.change(self, from: State, line: Size, cause: confinement.Cause) -> 
   }
 }
 
+// A frame, and how things stood just before it.
+data Sent { line: Size, frame: Frozen<Frame>, identifier: Text, sender_was_at_zero: Bool }
+
+fn Sent.has_failed(self) -> Bool { @frame.errors_at.has(@frame.sender) }
+
+// Some differ only in their capitals, and one is the start of another.
+const identifiers: List<Text> = ["7ff", "120", "7FF", "12", "0C0"]
+
 // It writes the trace as it goes. The nodes that the trace has named come first, in that order.
 data Model {
   nodes: List<ModelNode>,
@@ -52,7 +60,7 @@ data Model {
   lines: List<Text> = [],
   changes: List<Change> = [],
   conflicts: List<Conflict> = [],
-  frames: List<(Size, Frozen<Frame>)> = [],  // each with its line
+  frames: List<Sent> = [],
 }
 
 fn Model.mention(edit self, name: Str) {
@@ -64,10 +72,14 @@ fn Model.mention(edit self, name: Str) {
 }
 
 fn Model.frame(edit self, sender: Str, errors_at: [Text]) {
-  frame = Frozen.of(Frame { sender, content: "id{@lines.size}", errors_at: Set.of(errors_at) })
+  // Most contents have a payload that no other line has.
+  identifier = identifiers[@lines.size % 7 % identifiers.size]
+  content = identifier + ["#{@lines.size}", "#{@lines.size}#00", ""][@lines.size % 3]
+  frame = Frozen.of(Frame { sender, content, errors_at: Set.of(errors_at) })
   errors = if errors_at.is_empty() { "" } else { "errors {errors_at.join(" ")}" }
   @lines.push("frame {sender} {frame.content} {errors}")
-  @frames.push((@lines.size, frame))
+  sender_was_at_zero = @nodes.any(node => node.name == sender and node.transmit == 0)
+  @frames.push(Sent { line: @lines.size, frame, identifier, sender_was_at_zero })
   @mention(sender)
   for name in errors_at {
     if name != sender { @mention(name) }
@@ -130,9 +142,37 @@ fn Model.follow(edit self, step: Step) {
 
 // Outages are worked out afterward, by counting through the whole trace as an engineer would.
 fn Model.outages(self) -> List<Outage> {
-  @changes
-    .filter(change => change.to == :bus_off)
-    .map(off => Outage { node: off.node, line: off.line, away: @time_away(off) })
+  @changes.filter(change => change.to == :bus_off).map(off => Outage {
+    node: off.node,
+    line: off.line,
+    climb: @climb(off),
+    away: @time_away(off),
+  })
+}
+
+fn Model.climb(self, off: Change) -> Climb {
+  own = @frames.filter(sent => sent.frame.sender == off.node and sent.line <= off.line)
+  first = own.find_last_where(sent => sent.has_failed() and sent.sender_was_at_zero)
+    else panic("every counter starts at zero")
+  sends = own[first..]
+  Climb {
+    first_line: sends[0].line,
+    sends: sends.size,
+    failed_sends: sends.count(sent => sent.has_failed()),
+    identifiers: identifiers_in(sends),
+  }
+}
+
+fn identifiers_in(sends: [Sent]) -> List<Identifier> {
+  counted = sends.group_by(sent => sent.identifier).map((name, group) => Identifier {
+    name,
+    sends: group.size,
+    failed_sends: group.count(sent => sent.has_failed()),
+  })
+
+  counted.sorted_by(each => {
+    (-each.failed_sends, sends.find_where(sent => sent.identifier == each.name) else 0)
+  })
 }
 
 fn Model.time_away(self, off: Change) -> TimeAway {
@@ -140,7 +180,7 @@ fn Model.time_away(self, off: Change) -> TimeAway {
   end = recovery?.line else (@lines.size + 1)
   TimeAway {
     recovery_line: recovery?.line,
-    frames: @frames.count(((line, _)) => off.line < line < end),
+    frames: @frames.count(sent => off.line < sent.line < end),
     conflicts: @conflicts.count(each => each.node == off.node and off.line < each.line < end),
   }
 }

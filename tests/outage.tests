@@ -1,11 +1,27 @@
-import confinement { Outage, TimeAway }
+import confinement { Climb, Identifier, Outage, TimeAway }
 
 const failed_send = "frame brake 120#0A errors brake\n"
+const good_send = "frame brake 120#0A\n"
+
+// Leaves brake with a transmit counter of 15.
+const mixed_sends = """
+  frame brake 7FF errors brake
+  frame brake 121#01#02 errors dash
+  frame brake 130#00 errors brake dash
+  frame engine 0C0#1A errors brake
+
+  """
 
 fn outages_in(text: Str) -> List<Outage> { confinement.replay_text(text).outages }
 
+// Its first line, its failed sends and all of its sends.
+fn extent(climb: Climb) -> (Int, Int, Int) { (climb.first_line, climb.failed_sends, climb.sends) }
+
 test "a node that's only passive has no outage" {
   expect outages_in(failed_send.repeat(31)).is_empty()
+
+  replayed = confinement.replay_text(mixed_sends + failed_send.repeat(30))
+  expect replayed.nodes["brake"].transmit_errors == 255 and replayed.outages.is_empty()
 }
 
 test "outages that overlap each count their own time away" {
@@ -13,6 +29,7 @@ test "outages that overlap each count their own time away" {
   brake = "frame brake 120#0A errors brake door\n".repeat(32)
   outages = outages_in(door + brake + "recessive 1408")
   expect outages.map(outage => (outage.node, outage.line)) == [("door", 32), ("brake", 64)]
+  expect outages.map(outage => extent(outage.climb)) == [(1, 32, 32), (33, 32, 32)]
   expect outages[0].away == TimeAway { recovery_line: 65, frames: 32, conflicts: 32 }
   expect outages[1].away == TimeAway { recovery_line: 65, frames: 0, conflicts: 0 }
 }
@@ -20,6 +37,7 @@ test "outages that overlap each count their own time away" {
 test "a node that goes bus-off twice has two outages" {
   outages = outages_in(failed_send.repeat(34) + "recessive 1408\n" + failed_send.repeat(32))
   expect outages.map(outage => outage.line) == [32, 67]
+  expect outages.map(outage => extent(outage.climb)) == [(1, 32, 32), (36, 32, 32)]
   expect outages[0].away == TimeAway { recovery_line: 35, frames: 2, conflicts: 2 }
   expect outages[1].away == TimeAway { recovery_line: none, frames: 0, conflicts: 0 }
 }
@@ -28,4 +46,34 @@ test "only frames count as time away, and none after the recovery" {
   away = "frame dash 1\n# a comment\ndominant 6\nrecessive 11\nframe dash 1 errors engine\n"
   outages = outages_in(failed_send.repeat(32) + away + "recessive 1397\nframe brake 1")
   expect outages.map(outage => outage.away) == [TimeAway { recovery_line: 38, frames: 2 }]
+}
+
+test "a climb begins where the counter last left zero" {
+  (good_sends, line, expected) = each((8, 41, (10, 32, 32)), (7, 40, (1, 33, 40)))
+  outages = outages_in(failed_send + good_send.repeat(good_sends) + failed_send.repeat(32))
+  expect outages.map(outage => (outage.line, extent(outage.climb))) == [(line, expected)]
+}
+
+test "a climb counts the node's own sends by identifier, with the most failures first" {
+  outages = outages_in(mixed_sends + failed_send.repeat(31))
+  expect outages.map(outage => (outage.line, extent(outage.climb))) == [(35, (1, 33, 34))]
+  expect outages[0].climb.identifiers == [
+    Identifier { name: "120", sends: 31, failed_sends: 31 },
+    Identifier { name: "7FF", sends: 1, failed_sends: 1 },
+    Identifier { name: "130", sends: 1, failed_sends: 1 },
+    Identifier { name: "121", sends: 1, failed_sends: 0 },
+  ]
+}
+
+test "tied identifiers go by their first send in this climb, even a good one" {
+  earlier = "frame brake a errors brake\n" + "frame brake gone\n".repeat(8)
+  climb = "frame brake z errors brake\nframe brake A\n"
+    + "frame brake a errors brake\nframe brake A errors brake\n".repeat(16)
+  names = outages_in(earlier + climb)[0].climb.identifiers.map(identifier => identifier.name)
+  expect names == ["A", "a", "z"]
+}
+
+test "a climb that never reached bus-off leaves no mark on a timeline" {
+  expect confinement.replay_text(failed_send)
+    == confinement.replay_text("frame brake 7 errors brake")
 }
