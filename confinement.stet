@@ -22,6 +22,7 @@ pub type Conflict = timeline.Conflict
 pub type Outage = outage.Outage
 pub type Climb = climb.Climb
 pub type Identifier = climb.Identifier
+pub type Witness = climb.Witness
 pub type TimeAway = outage.TimeAway
 pub type Node = node.Node
 pub type State = node.State

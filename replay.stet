@@ -1,5 +1,6 @@
 // A replay that's under way. It adds each event to the timeline, and follows the outages.
 import ./climb { Climbs }
+import ./node { Node }
 import ./outage { OutageLog }
 import ./timeline { Change, Timeline }
 import ./trace { Event }
@@ -27,15 +28,15 @@ internal fn Replay.record(edit self, line: Size, event: Event) {
   }
 
   for at in earlier_changes..@timeline.changes.size {
-    follow_change(edit @log, edit @climbs, @timeline.changes[at])
+    follow_change(edit @log, edit @climbs, @timeline.changes[at], @timeline.nodes)
   }
 }
 
 internal fn Replay.finish(take self) -> Timeline { @timeline.with_outages(@log.into_outages()) }
 
-fn follow_change(edit log: OutageLog, edit climbs: Climbs, change: Change) {
+fn follow_change(edit log: OutageLog, edit climbs: Climbs, change: Change, nodes: Map<Text, Node>) {
   if change.to == :bus_off {
-    log.begin(change.node, change.line, climbs.finish(change.node))
+    log.begin(change.node, change.line, climbs.finish(change.node, nodes))
   } else if change.from == :bus_off {
     log.end(change.node, change.line)
   }

@@ -1,6 +1,8 @@
 // Compares the package with a model that's written from the spec's words. The model knows all of
 // its nodes from the start, and goes one bit at a time.
-import confinement { Change, Climb, Conflict, Frame, Identifier, Outage, Report, State, TimeAway }
+import confinement {
+  Change, Climb, Conflict, Frame, Identifier, Outage, Report, State, TimeAway, Witness,
+}
 import grants
 import system { FakeDisk }
 
@@ -46,9 +48,22 @@ fn ModelNode.change(self, from: State, line: Size, cause: confinement.Cause) -> 
 }
 
 // A frame, and how things stood just before it.
-data Sent { line: Size, frame: Frozen<Frame>, identifier: Text, sender_was_at_zero: Bool }
+data Sent {
+  line: Size,
+  frame: Frozen<Frame>,
+  identifier: Text,
+  sender_was_at_zero: Bool,
+  were_bus_off: List<Text>,
+}
 
 fn Sent.has_failed(self) -> Bool { @frame.errors_at.has(@frame.sender) }
+
+fn Sent.has_witness(self, name: Str) -> Bool {
+  @has_failed()
+    and name != @frame.sender
+    and @frame.errors_at.has(name)
+    and not @were_bus_off.has(name)
+}
 
 // Some differ only in their capitals, and one is the start of another.
 const identifiers: List<Text> = ["7ff", "120", "7FF", "12", "0C0"]
@@ -79,7 +94,8 @@ fn Model.frame(edit self, sender: Str, errors_at: [Text]) {
   errors = if errors_at.is_empty() { "" } else { "errors {errors_at.join(" ")}" }
   @lines.push("frame {sender} {frame.content} {errors}")
   sender_was_at_zero = @nodes.any(node => node.name == sender and node.transmit == 0)
-  @frames.push(Sent { line: @lines.size, frame, identifier, sender_was_at_zero })
+  were_bus_off = @nodes.filter(node => node.state() == :bus_off).map(node => node.name)
+  @frames.push(Sent { line: @lines.size, frame, identifier, sender_was_at_zero, were_bus_off })
   @mention(sender)
   for name in errors_at {
     if name != sender { @mention(name) }
@@ -159,8 +175,22 @@ fn Model.climb(self, off: Change) -> Climb {
     first_line: sends[0].line,
     sends: sends.size,
     failed_sends: sends.count(sent => sent.has_failed()),
+    unwitnessed_sends: sends.count(sent => {
+      sent.has_failed() and not sent.frame.errors_at.any(name => sent.has_witness(name))
+    }),
     identifiers: identifiers_in(sends),
+    witnesses: @witnesses_of(sends),
   }
+}
+
+fn Model.witnesses_of(self, sends: [Sent]) -> List<Witness> {
+  @nodes
+    .map(node => Witness {
+      node: node.name,
+      failed_sends: sends.count(sent => sent.has_witness(node.name)),
+    })
+    .filter(witness => witness.failed_sends > 0)
+    .sorted_by(witness => -witness.failed_sends)
 }
 
 fn identifiers_in(sends: [Sent]) -> List<Identifier> {
@@ -271,4 +301,22 @@ test "the model agrees on ties among many nodes that are named late and out of o
 
   expect model.changes.count(change => change.line == 160) == bystanders.size
   expect model.changes.count(change => change.cause == :recovery(1408)) == 2
+}
+
+// Steps that are short, and mostly failed sends, so that climbs overlap and fall back to zero, and
+// a witness can go bus-off or recover in the middle of one.
+type Few = Int where 1 <= it <= 16
+type Trouble = failed(Few, Name, Set<Name>) | good(Few, Name, Set<Name>) | idle(Stretch)
+type Troubles = List<Trouble> where it.size <= 40
+
+test "any troubled bus has the outages that the model says" (troubles: Troubles) {
+  steps = troubles.map(trouble => match trouble {
+    :failed(count, sender, others) => Step.frames(count, sender, others.union(Set.of([sender])))
+    :good(count, sender, others) => :frames(count, sender, others.filter(name => name != sender))
+    :idle(bits) => :recessive(bits)
+  })
+
+  // Whatever climbs are left go on to bus-off, so that they're compared too.
+  model = expect_agreement(steps + Name.all.map(name => Step.failed_sends(32, name)))
+  expect model.outages().size >= Name.all.size
 }

@@ -1,4 +1,4 @@
-import confinement { Climb, Identifier, Outage, TimeAway }
+import confinement { Climb, Identifier, Outage, TimeAway, Witness }
 
 const failed_send = "frame brake 120#0A errors brake\n"
 const good_send = "frame brake 120#0A\n"
@@ -30,6 +30,7 @@ test "outages that overlap each count their own time away" {
   outages = outages_in(door + brake + "recessive 1408")
   expect outages.map(outage => (outage.node, outage.line)) == [("door", 32), ("brake", 64)]
   expect outages.map(outage => extent(outage.climb)) == [(1, 32, 32), (33, 32, 32)]
+  expect outages[1].climb.unwitnessed_sends == 32 and outages[1].climb.witnesses.is_empty()
   expect outages[0].away == TimeAway { recovery_line: 65, frames: 32, conflicts: 32 }
   expect outages[1].away == TimeAway { recovery_line: 65, frames: 0, conflicts: 0 }
 }
@@ -76,4 +77,36 @@ test "tied identifiers go by their first send in this climb, even a good one" {
 test "a climb that never reached bus-off leaves no mark on a timeline" {
   expect confinement.replay_text(failed_send)
     == confinement.replay_text("frame brake 7 errors brake")
+}
+
+test "an error in a good send doesn't make a witness" {
+  climb = outages_in(mixed_sends + failed_send.repeat(31))[0].climb
+  expect climb.witnesses == [Witness { node: "dash", failed_sends: 1 }]
+  expect climb.unwitnessed_sends == 32
+}
+
+// Each of the 32 failed sends has an identifier of its own.
+fn every_message_fails() -> Text {
+  var text = "frame dash 1\nframe brake m1 errors brake door engine dash\n"
+  for number in 2..=32 { text.add("frame brake m{number} errors brake engine dash\n") }
+  text
+}
+
+test "witnesses go by how much they saw, and then by when the trace first named them" {
+  outages = outages_in(every_message_fails())
+  expect outages.map(outage => (outage.line, outage.climb.identifiers.size)) == [(33, 32)]
+  expect outages[0].climb.witnesses.map(witness => (witness.node, witness.failed_sends))
+    == [("dash", 32), ("engine", 32), ("door", 1)]
+}
+
+test "a node is a witness before its own bus-off and after its recovery, but not between" {
+  seen_by_door = "frame brake 1 errors door brake\n"
+  text = seen_by_door.repeat(3)
+    + "frame door 2 errors door\n".repeat(32)
+    + seen_by_door.repeat(20)
+    + "recessive 1408\n"
+    + seen_by_door.repeat(9)
+  climb = outages_in(text)[1].climb
+  expect climb.witnesses == [Witness { node: "door", failed_sends: 12 }]
+  expect climb.unwitnessed_sends == 20
 }
