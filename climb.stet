@@ -26,7 +26,7 @@ type Tally {
   failed_sends: Int = 0,
   unwitnessed_sends: Int = 0,
   identifiers: Map<Text, Identifier> = Map(),  // in the order first sent
-  witnesses: Map<Text, Int> = Map(),
+  witnesses: Map<Int, Int> = Map(),  // by position among the nodes, which saves copying names
 }
 
 // Has a tally for each node that's on the bus with its transmit counter above zero.
@@ -34,19 +34,18 @@ internal type Climbs { tallies: Map<Text, Tally> = Map() }
 
 internal fn Climbs.new() -> Climbs { Climbs {} }
 
-// The nodes are as they were before the frame.
+// Counts a frame whose sender was on the bus. The nodes are as that frame left them.
 internal fn Climbs.count_send(edit self, line: Size, frame: Frame, nodes: Map<Text, Node>) {
-  sender = nodes.get(frame.sender) else Node()
-  if sender.is_bus_off() { return }
-
-  has_failed = frame.errors_at.has(frame.sender)
-  if has_failed or sender.transmit_errors > 1 {
-    edit tally = @tallies.get_or_insert(frame.sender, Tally { first_line: line })
-    tally.count_send(identifier_of(frame), has_failed)
-    if has_failed { tally.count_witnesses(frame, nodes) }
-  } else if sender.transmit_errors == 1 {
-    // Its counter is back at zero.
-    @tallies.swap_remove(frame.sender)
+  if frame.errors_at.has(frame.sender) {
+    edit tally = @tallies.get_or_insert_by(frame.sender, () => Tally { first_line: line })
+    tally.count_send(identifier_of(frame), has_failed: true)
+    tally.count_witnesses(frame, nodes)
+  } else if edit @tallies.get(frame.sender) is some(tally) {
+    if nodes.get(frame.sender)?.transmit_errors == 0 {
+      @tallies.swap_remove(frame.sender)
+    } else {
+      tally.count_send(identifier_of(frame), has_failed: false)
+    }
   }
 }
 
@@ -56,9 +55,11 @@ internal fn Climbs.finish(edit self, node: Str, nodes: Map<Text, Node>) -> Climb
   var identifiers = tally.identifiers.values()
   identifiers.sort_with((a, b) => a.failed_sends > b.failed_sends)
 
-  var witnesses = nodes.filter_map((name, _) => {
-    Witness { node: name, failed_sends: try tally.witnesses.get(name) }
-  })
+  var witnesses = List<Witness>()
+  for at in 0..nodes.size {
+    failed_sends = tally.witnesses.get(at) else continue
+    witnesses.push(Witness { node: nodes.key_at(at), failed_sends })
+  }
 
   witnesses.sort_with((a, b) => a.failed_sends > b.failed_sends)
   Climb {
@@ -84,8 +85,10 @@ fn Tally.count_send(edit self, name: Str, has_failed: Bool) {
 fn Tally.count_witnesses(edit self, frame: Frame, nodes: Map<Text, Node>) {
   var has_witness = false
   for name in frame.errors_at {
-    if name == frame.sender or (nodes.get(name) is some(node) and node.is_bus_off()) { continue }
-    @witnesses.get_or_insert(name, 0) += 1
+    if name == frame.sender { continue }
+    at = nodes.position(name) else panic("a frame's nodes join the timeline before it's counted")
+    if nodes.value_at(at).is_bus_off() { continue }
+    @witnesses.increment(at)
     has_witness = true
   }
 

@@ -23,6 +23,8 @@ internal type OutageLog {
 
 internal fn OutageLog.new() -> OutageLog { OutageLog {} }
 
+internal fn OutageLog.is_away(self, node: Str) -> Bool { @ongoing.has(node) }
+
 internal fn OutageLog.begin(edit self, node: Str, line: Size, take climb: Climb) {
   @ongoing[node] = @outages.size
   @outages.push(Outage { node, line, climb })

@@ -15,14 +15,15 @@ internal fn Replay.new() -> Replay {
 internal fn Replay.record(edit self, line: Size, event: Event) {
   earlier_changes = @timeline.changes.size
   earlier_conflicts = @timeline.conflicts.size
+  @timeline.record(line, event)
 
-  // This comes first, since the frame that silences a node is in its climb and not its time away.
+  // This comes before the changes, since the frame that silences a node is part of its climb, and
+  // not of its time away.
   if event is :frame(frame) {
-    @climbs.count_send(line, frame, @timeline.nodes)
+    if not @log.is_away(frame.sender) { @climbs.count_send(line, frame, @timeline.nodes) }
     @log.count_frame()
   }
 
-  @timeline.record(line, event)
   for at in earlier_conflicts..@timeline.conflicts.size {
     @log.count_conflict(@timeline.conflicts[at].node)
   }
