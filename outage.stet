@@ -1,11 +1,16 @@
 // What a caller is told about each time that a node went bus-off.
 import ./climb { Climb }
+import ./wording
 
 pub data Outage {
   node: Text,
   line: Size,  // where it went bus-off
   climb: Climb,
   away: TimeAway = TimeAway {},
+}
+
+Outage is Shown {
+  fn text(self) -> Text { wording.describe_outage(self) }
 }
 
 // The time after a bus-off, and before the node's recovery or the end of the trace.

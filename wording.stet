@@ -1,6 +1,10 @@
-// Puts a timeline into words.
+// Puts a timeline, or one of its outages, into words.
+import ./climb { Climb, Identifier, Witness }
 import ./node { Node, runs_to_recover }
+import ./outage { Outage, TimeAway }
 import ./timeline { Cause, Change, Conflict, Timeline }
+
+const most_identifiers_printed = 10
 
 // Returns a line for each change and conflict, in the trace's order, and then one for each node.
 internal fn describe(timeline: Timeline) -> Text {
@@ -42,3 +46,37 @@ fn describe_node(node: Node) -> Text {
 }
 
 fn describe_counters(transmit: Int, receive: Int) -> Text { "(tx {transmit}, rx {receive})" }
+
+// Returns five lines.
+internal fn describe_outage(outage: Outage) -> Text {
+  """
+    line {outage.line}: {outage.node} went bus-off
+      climb: {describe_climb(outage.climb)}
+      identifiers: {describe_identifiers(outage.climb.identifiers)}
+      witnesses: {describe_witnesses(outage.climb.witnesses)}
+      away: {describe_time_away(outage.away)}
+
+    """
+}
+
+fn describe_climb(climb: Climb) -> Text {
+  failures = "{climb.failed_sends} of {climb.sends} sends failed"
+  "from line {climb.first_line}, {failures}, {climb.unwitnessed_sends} with no witness"
+}
+
+fn describe_identifiers(identifiers: [Identifier]) -> Text {
+  printed = identifiers.first_items(most_identifiers_printed)
+  text = printed.map(each => "{each.name} ({each.failed_sends} of {each.sends})").join(", ")
+  if printed.size == identifiers.size { return text }
+  "{text}, and {identifiers.size - printed.size} more"
+}
+
+fn describe_witnesses(witnesses: [Witness]) -> Text {
+  if witnesses.is_empty() { return "none" }
+  witnesses.map(witness => "{witness.node} ({witness.failed_sends})").join(", ")
+}
+
+fn describe_time_away(away: TimeAway) -> Text {
+  end = if away.recovery_line is some(line) { "until line {line}" } else { "to the end" }
+  "{end} (frames {away.frames}, conflicts {away.conflicts})"
+}

@@ -110,3 +110,38 @@ test "a node is a witness before its own bus-off and after its recovery, but not
   expect climb.witnesses == [Witness { node: "door", failed_sends: 12 }]
   expect climb.unwitnessed_sends == 20
 }
+
+test "an outage prints as five lines" {
+  expect "{outages_in(mixed_sends + failed_send.repeat(31))[0]}" == """
+    line 35: brake went bus-off
+      climb: from line 1, 33 of 34 sends failed, 32 with no witness
+      identifiers: 120 (31 of 31), 7FF (1 of 1), 130 (1 of 1), 121 (0 of 1)
+      witnesses: dash (1)
+      away: to the end (frames 0, conflicts 0)
+
+    """
+}
+
+test "an outage prints its recovery, and says so if it had no witness" {
+  outage = outages_in(failed_send.repeat(34) + "frame dash 1\nrecessive 1408")[0]
+  expect "{outage}".lines()[3..]
+    == ["  witnesses: none", "  away: until line 36 (frames 3, conflicts 2)"]
+}
+
+test "an outage prints ten identifiers, and the number of the others" {
+  first_ten = List.filled_by(10, i => "m{i + 1} (1 of 1)").join(", ")
+  expect "{outages_in(every_message_fails())[0]}".lines()[2..4]
+    == ["  identifiers: {first_ten}, and 22 more", "  witnesses: dash (32), engine (32), door (1)"]
+}
+
+test "ten identifiers are all printed, and an eleventh is not" {
+  (others, end) = each((9, "m9 (1 of 1)"), (10, "m9 (1 of 1), and 1 more"))
+  text = List.filled_by(others, i => "frame brake m{i + 1} errors brake\n").join("")
+  expect "{outages_in(text + failed_send.repeat(32))[0]}".lines()[2].ends_with(end)
+}
+
+test "every witness is printed" {
+  names = List.filled_by(200, i => "ecu{i}")
+  outage = outages_in("frame brake 1 errors brake {names.join(" ")}\n".repeat(32))[0]
+  expect "{outage}".lines()[3] == "  witnesses: " + names.map(name => "{name} (32)").join(", ")
+}
