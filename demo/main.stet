@@ -1,4 +1,5 @@
-// Prints the timeline of each trace in a folder. It exits with 1 if any couldn't be replayed.
+// Prints the timeline or the outages of each trace in a folder. It exits with 1 if any couldn't be
+// replayed.
 import cli
 import confinement
 import grants
@@ -6,6 +7,7 @@ import grants
 // Shows why the nodes in a folder of bus traces went quiet.
 data Options {
   folder: cli.File,  // the folder of traces
+  outages: Bool,     // print each trace's outages in place of its timeline
 }
 
 Options is cli.Cli { folder as "FOLDER" }
@@ -16,7 +18,11 @@ fn main() -> u8 {
   for report in confinement.replay_folder(grants.readable(options.folder.path())) {
     Console.line("== {report.name}")
     match report.verdict {
-      :replayed(timeline) => for line in "{timeline}".lines() { Console.print(line) }
+      :replayed(timeline) => if options.outages {
+        print_outages(timeline.outages)
+      } else {
+        print_lines("{timeline}")
+      }
       :failed(problem) => {
         Console.print("not replayed: {problem}")
         status = 1
@@ -25,4 +31,13 @@ fn main() -> u8 {
   }
 
   status
+}
+
+fn print_outages(outages: [confinement.Outage]) {
+  if outages.is_empty() { Console.print("no node went bus-off") }
+  for outage in outages { print_lines("{outage}") }
+}
+
+fn print_lines(text: Str) {
+  for line in text.lines() { Console.print(line) }
 }

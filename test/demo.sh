@@ -7,6 +7,8 @@ stet build demo/main.stet -o "$work/demo"
 
 "$work/demo" demo/traces > "$work/out"
 diff test/samples.expected "$work/out"
+"$work/demo" --outages demo/traces > "$work/out"
+diff test/outages.expected "$work/out"
 
 # A pipe mustn't stall the replay, and a link mustn't lead out of the folder.
 mkdir -p "$work/odd/folder"
@@ -48,6 +50,20 @@ line 32: brake error-passive -> bus-off (tx 256, rx 0) on frame 120#0A from brak
 at the end: brake is bus-off (tx 256, rx 0), and has seen 0 of 128 recessive runs
 END
 
+# With --outages, a trace that has none says so, and a refusal is as it is without.
+mkdir "$work/quiet"
+head -n 31 "$work/cut/c" > "$work/quiet/a"
+{ cat "$work/quiet/a"; printf 'frame brake 120#0A errors brake'; } > "$work/quiet/b"
+status=0
+"$work/demo" --outages "$work/quiet" > "$work/out" || status=$?
+test "$status" = 1
+diff - "$work/out" <<'END'
+== a
+no node went bus-off
+== b
+not replayed: line 32: it has no line ending, so the trace may have been cut off
+END
+
 # A million frames, in which 31,250 times one of 32 nodes goes bus-off and recovers.
 mkdir "$work/long"
 awk 'BEGIN {
@@ -60,3 +76,6 @@ awk 'BEGIN {
 test "$(grep -c -e '-> bus-off (tx 256, rx 0)' "$work/out")" = 31250
 test "$(grep -c 'bus-off -> error-active .* bit 1408$' "$work/out")" = 31250
 test "$(grep -c '^at the end: .* error-active (tx 0, rx 0)$' "$work/out")" = 32
+"$work/demo" --outages "$work/long" > "$work/out"
+test "$(grep -c 'went bus-off$' "$work/out")" = 31250
+test "$(grep -c '^  away: until line .* (frames 0, conflicts 0)$' "$work/out")" = 31250
