@@ -1,5 +1,5 @@
 // A replay that runs out of memory takes the whole program with it, and every other trace's report.
-import confinement { BadLine, Report }
+import confinement { BadLine, Report, Witness }
 import grants
 import system { FakeDisk }
 import tasks
@@ -59,4 +59,36 @@ test "whatever fills the rest of a file, it's refused without being held in memo
   while contents.size < 16 << 20 { contents += contents }
   Fs.files["a"] = concat([start, contents, [0]])
   expect replay_folder_within(8 << 20)[0].verdict is :failed(:malformed(bad)) and bad.line == line
+}
+
+const failed_send = "frame brake 120#0A errors brake\n"
+
+// Each round has a failed send and 8 good ones, so it leaves the transmit counter where it was.
+// Every send has a payload of its own.
+fn rounds(identifier_in: fn(Int) -> Text) -> Text {
+  var text = ""
+  for round in 0..100_000 {
+    start = "frame brake {identifier_in(round)}#{round}"
+    text.add("{start}.0 errors brake dash\n")
+    for send in 1..=8 { text.add("{start}.{send}\n") }
+  }
+
+  text
+}
+
+test "memory doesn't grow with the sends in a climb" {
+  set_time_limit(120s)
+  Fs.files["a"] = concat([failed_send, rounds(_ => "120"), failed_send.repeat(31)])
+  expect replay_folder_within(1 << 20)[0].verdict is :replayed(timeline)
+    and timeline.outages is [outage]
+    and (outage.line, outage.climb.first_line) == (900_032, 1)
+    and (outage.climb.failed_sends, outage.climb.sends) == (100_032, 900_032)
+    and outage.climb.witnesses == [Witness { node: "dash", failed_sends: 100_000 }]
+}
+
+test "memory doesn't grow with climbs that fell back to zero" {
+  set_time_limit(120s)
+  Fs.files["a"] = rounds(round => "id{round}").into_bytes()
+  expect replay_folder_within(1 << 20)[0].verdict is :replayed(timeline)
+    and timeline.outages.is_empty()
 }
