@@ -11,7 +11,7 @@ import streams
 import ./climb
 import ./node
 import ./outage
-import ./replay { Replay }
+import ./replay { Replay, explains_outages }
 import ./timeline
 import ./trace
 
@@ -128,8 +128,11 @@ pub fn replay_file(
       and not (next_line failed _))
 
   // A file that recorded nothing never gets a timeline, and no other is said to have no events.
-  claim if succeeds { Timeline.record.calls.size > 0 }
-  claim if fails :no_events { Timeline.record.calls.size == 0 }
+  claim if succeeds { Replay.record.calls.size > 0 }
+  claim if fails :no_events { Replay.record.calls.size == 0 }
+
+  // Every bus-off has its outage, and each outage adds up.
+  claim if succeeds { explains_outages(result) }
 
   // Only whole lines are replayed.
   claim before replay_line(_, _, _) { last next_line returned true }
@@ -156,7 +159,7 @@ fn replay_lines(
   name: Str,
   max_line_bytes: Size,
 ) -> Int {
-  claim if succeeds { result == Timeline.record.calls.size }
+  claim if succeeds { result == Replay.record.calls.size }
 
   var lines = streams.LineReader.new_fail_fast(max_line_bytes), pending = List<u8>(), events = 0
   folder.read_with(name, chunk => {
@@ -176,10 +179,10 @@ fn replay_pending(
   edit pending: List<u8>,
   ended: Bool,
 ) {
-  claim if succeeds { events == old events + Timeline.record.calls.size }
+  claim if succeeds { events == old events + Replay.record.calls.size }
 
   while next_line(edit lines, edit pending, ended) {
-    invariant events == old events + Timeline.record.calls.size
+    invariant events == old events + Replay.record.calls.size
 
     if replay_line(edit replayed, lines.line(), lines.number) { events += 1 }
   }
@@ -213,6 +216,7 @@ pub fn replay_text(text: Str) -> Timeline fails BadLine uses nothing {
   claim if succeeds { replay_line.calls.size == lines.size }
   claim fails == (replay_line failed _)
   claim if succeeds { result.is_replay_of(events_in(lines)) }
+  claim if succeeds { explains_outages(result) }
 
   var replayed = Replay()
   for index, line in text.lines() {
@@ -230,14 +234,14 @@ pub fn replay_text(text: Str) -> Timeline fails BadLine uses nothing {
 // Returns whether the line had an event.
 fn replay_line(edit replayed: Replay, bytes: [u8], line: Size) -> Bool fails BadLine {
   claim before trace.parse_line(parsed, number) { parsed == bytes and number == line }
-  claim before Timeline.record(_, number, event) {
+  claim before Replay.record(_, number, event) {
     number == line and last trace.parse_line returned some(parsed) and identical(parsed, event)
   }
 
   claim trace.parse_line.calls.size == 1
   claim fails == (trace.parse_line failed _)
-  claim Timeline.record.calls.size == Int(trace.parse_line returned some(_))
-  claim if succeeds { Timeline.record.calls.size == Int(result) }
+  claim Replay.record.calls.size == Int(trace.parse_line returned some(_))
+  claim if succeeds { Replay.record.calls.size == Int(result) }
   claim every past: List<trace.Event> {
     if succeeds and (old replayed).timeline.is_replay_of(past) {
       replayed.timeline.is_replay_of(past + event_on(bytes, line))

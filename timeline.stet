@@ -273,7 +273,9 @@ spec fn is_transmit_error(event: Event, name: Str) -> Bool {
   event is :frame(frame) and frame.sender == name and frame.errors_at.has(name)
 }
 
-spec fn known_or_new(nodes: Map<Text, Node>, name: Str) -> Node { nodes.get(name) else Node() }
+internal spec fn known_or_new(nodes: Map<Text, Node>, name: Str) -> Node {
+  nodes.get(name) else Node()
+}
 
 spec fn conflicts_among(named: [Text], nodes: Map<Text, Node>, line: Size) -> [Conflict] {
   named
