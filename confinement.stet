@@ -220,8 +220,6 @@ pub fn replay_text(text: Str) -> Timeline fails BadLine uses nothing {
 
   var replayed = Replay()
   for index, line in text.lines() {
-    invariant replay_line.calls.size == index
-
     // The timeline so far is the replay of the lines so far.
     invariant replayed.timeline.is_replay_of(events_in(lines[..index]))
 

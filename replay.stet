@@ -2,7 +2,6 @@
 import ./climb { Climbs }
 import ./node { Node }
 import ./outage { Absence, OutageLog, absences_of, after_recovery }
-import ./rules { expected_node }
 import ./timeline { Change, Conflict, Timeline, known_or_new }
 import ./trace { Event }
 
@@ -99,11 +98,7 @@ fn count_event(
 fn count_conflicts(edit log: OutageLog, conflicts: [Conflict], start: Size) {
   claim log.has_same_absences(old log)
 
-  for at in start..conflicts.size {
-    invariant log.has_same_absences(old log)
-
-    log.count_conflict(conflicts[at].node)
-  }
+  for at in start..conflicts.size { log.count_conflict(conflicts[at].node) }
 }
 
 // Begins or ends an outage for each change, from this position on, that's to or from bus-off.

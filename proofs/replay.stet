@@ -21,8 +21,6 @@ proof fn counters_move(before: Timeline, after: Timeline, past: [Event], event: 
 
   claim every name: Text {
     is_move(known_or_new(before.nodes, name), known_or_new(after.nodes, name), name, event)
-  } by {
-    prove expected_node(name, past + [event]) == expected_node(name, past).after(name, event)
   }
 }
 
