@@ -1,6 +1,6 @@
 # confinement
 
-A Stet package that replays traces of a shared two-wire bus, to show why a node went quiet. It tracks each node's transmit and receive error counters, moves it between error-active, error-passive and bus-off, and gives a timeline of those changes with the frame that caused each one.
+A Stet package that replays traces of a shared two-wire bus, to show why a node went quiet. It tracks each node's transmit and receive error counters, moves it between error-active, error-passive and bus-off, and gives a timeline of those changes with the frame that caused each one. It also explains each outage, from the first failed send to the recovery.
 
 ## Using it
 Add the package with `stet add PATH/TO/THIS/FOLDER bus/confinement`. In your package.stet, put `may use files.read` below the package's entry, and `may read traces` in your program's `limits` block. The package only takes a read-only handle on the folder.
@@ -33,11 +33,36 @@ A `Timeline` prints itself as `"{timeline}"`, and has:
 - `changes`, oldest first. Each has its `line`, `node`, `from`, `to`, the counters that it left, and a `cause`, which is `:frame(frame)`, or `:recovery(bit)` with the bit of that line that completed the 128th run. The changes that one frame caused share it, as a `Frozen<Frame>`.
 - `conflicts`, the lines at which a bus-off node sends or sees an error. Its counters don't move there.
 - `nodes`, each node by name as the trace left it, with its `state()`, its counters and `bits_to_recover()`.
+- `outages`, one for each change to bus-off, in the same order. They aren't printed with the timeline.
 
-To try the demo, which prints the timelines of any folder:
+To try the demo, which prints the timelines or the outages of any folder:
 
     stet build demo/main.stet -o tmp/demo
     tmp/demo demo/traces
+    tmp/demo --outages demo/traces
+
+## Outages
+An `Outage` prints itself as `"{outage}"`, in five lines:
+
+```text
+line 37: brake went bus-off
+  climb: from line 6, 32 of 32 sends failed, 0 with no witness
+  identifiers: 120 (32 of 32)
+  witnesses: engine (32), dash (32)
+  away: until line 44 (frames 2, conflicts 0)
+```
+
+Here brake's trouble began at line 6. It sent only message 120, which failed every time, and both engine and dash saw every error. It missed two frames, kept quiet meanwhile, and came back at line 44.
+
+| Line | How to read it | Fields |
+|-|-|-|
+| First | The node, and the line at which it went bus-off. | `node`, `line` |
+| `climb` | The node's sends, from the failed one that last took its transmit counter up from zero to the bus-off, both included. A send failed if its sender had an error. | `climb.first_line`, `climb.failed_sends`, `climb.sends`, `climb.unwitnessed_sends` |
+| `identifiers` | How many sends failed, and how many there were, for each identifier in the climb. That's a frame's content before its first `#`, or all of it if there's none. The most failures come first, and ties go by which was sent first. Ten are printed, and then the number of the rest, but the caller gets them all. | `climb.identifiers`, each with `name`, `failed_sends` and `sends` |
+| `witnesses` | The other nodes that had an error in a failed send and weren't bus-off, with how many each saw, or `none`. The most come first, and ties go in the order that the trace first named the nodes. | `climb.witnesses`, each with `node` and `failed_sends` |
+| `away` | The line of the recovery, or `to the end` if the trace ended first. Then everyone's frames, and this node's conflicts, after the bus-off and before then. | `away.recovery_line`, which is none if there wasn't one, `away.frames`, `away.conflicts` |
+
+The memory for outages grows with their number, and with the different identifiers and witnesses in a climb. It doesn't grow with the number of sends in a climb, or with climbs that fell back to zero. So put what keeps changing after a `#`: a climb of nine million sends took 13 MB with one identifier, and 165 MB with a million. A counter that keeps crossing 127 still adds a change to the timeline each time.
 
 ## Traces
 A trace is UTF-8 text with one event on each line, in the order they happened. Tab is the only control character that a line may have, and a word that begins with `#` starts a comment.
@@ -59,7 +84,7 @@ Two rules catch a recording that was cut off, or never began. They're for files,
 
 A cut that falls exactly at the end of a line can't be seen, so the lines before it pass for the whole trace.
 
-Files are read a line at a time. The work grows with lines times nodes, and the memory with changes and conflicts. Ten million good frames among 32 nodes (400 MB) took 7 seconds and under 15 MB of memory, and 440,000 changes among 110 nodes took 56 MB. Printing those took 740 MB, since each change is printed with all of its frame's errors.
+Files are read a line at a time. The work grows with lines times nodes, and the memory with changes, conflicts and outages. Ten million good frames among 32 nodes (400 MB) took 7 seconds and under 15 MB of memory, and 440,000 changes among 110 nodes took 56 MB. Printing those took 740 MB, since each change is printed with all of its frame's errors.
 
 ## What's proved
 These hold for the function that every replay hands its events to, for any number of nodes and stretches of any length. rules.stet has the bit-by-bit rules that it's held to.
@@ -71,7 +96,14 @@ These hold for the function that every replay hands its events to, for any numbe
 - Each event yields one change for each node whose state it changed, with the right line, states, counters and cause, and yields no others. They're in the order that they happened, and ties are in the order that the trace first named their nodes. Earlier changes stay as they were, and every node is in the state that its latest change gave it, or active if it has none.
 - A node gets a conflict exactly when a frame names it while it's bus-off.
 
-Around that function, the proofs go this far:
+These hold for every timeline that `replay_text` or `replay_file` returns:
+
+- Every change to bus-off has exactly one outage, in the same order, and there are no other outages. It has that change's node and line, and the line of the node's next recovery, or none if there isn't one.
+- Eight times an outage's failed sends, less its good ones, is exactly the transmit counter at the bus-off. Its identifiers' counts sum to its failed sends and its sends.
+
+The rest of an outage is only tested: where its climb begins, and so how many sends it has, which identifier each send is counted under, the witnesses, the order of both lists, and the frames and conflicts of the time away. So is the limit on memory.
+
+Around the function that takes the events, the proofs go this far:
 
 | Part | Proved | Only tested |
 |-|-|-|
@@ -81,6 +113,6 @@ Around that function, the proofs go this far:
 | `replay_folder` | It fails only if the folder can't be listed. Every name in the listing gets a report, unless it's hidden or a folder. | That the list has each file's own verdict, in order of name, and nothing else |
 | Printing | Nothing | All of it |
 
-The tests include a comparison with a separate model that goes bit by bit, every short file against its text, traces that are cut at every byte, limits on memory, a disk that fails at each point of a long file, and a million frames in a real folder.
+The tests include a comparison with a separate model that goes bit by bit and counts back through the trace for each outage, every short file against its text, traces that are cut at every byte, limits on memory, a disk that fails at each point of a long file, and a million frames in a real folder.
 
-The compiler checks that the package uses nothing outside itself but reading files, and that it only does so by listing and reading through a handle. That a name or a link can't lead out of the folder is checked at run time, by the handle. The proofs are about calls that return, so they don't rule out running out of memory, and checks at run time stop a receive counter, and a file's count of events, from overflowing 64 bits.
+The compiler checks that the package uses nothing outside itself but reading files, and that it only does so by listing and reading through a handle. That a name or a link can't lead out of the folder is checked at run time, by the handle. The proofs are about calls that return, so they don't rule out running out of memory, and checks at run time stop a receive counter, an outage's counts and a file's count of events from overflowing 64 bits.
