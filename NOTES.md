@@ -1,7 +1,7 @@
 # Notes
 
 ## Open questions
-There are none.
+- Should a refused file get an empty timeline when no event came before its refused line? The ticket asks for the timeline of the lines before any such line, but rule 9 says that a file with no events never gets one, and by rule 12 an event on or after that line can't count. Rule 9 is kept, so such a file gets its refusal alone, and the demo doesn't say `no node went bus-off` of a recording that has nothing in it.
 
 ## Rules that must always hold
 1. My node's counters are exact: 8 more for a transmit error, 1 more for a receive error, 1 less for a success, and never below zero.
@@ -11,10 +11,12 @@ There are none.
 5. The timeline has every change of state, in order, with what caused it, and has no others.
 6. A trace that can't be read is reported. It never passes for a healthy bus, and never hides the other traces.
 7. My traces are only read, and nothing outside the folder is.
-8. If a good trace file is cut at any byte, I get either a refusal or the timeline of the whole lines before the cut. Part of a line never counts as an event.
+8. If a good trace file is cut at any byte, I get a refusal, the timeline of the whole lines before the cut, or both. Part of a line never counts as an event.
 9. A file with no events never gets a timeline.
 10. Every bus-off has exactly one outage, with its node, its line and its recovery's line as in the timeline, and there are no other outages.
 11. An outage adds up. Eight times its failed sends, less its good ones, is exactly the transmit counter at the bus-off, and its identifiers' counts sum to its failed sends and its sends.
+12. Nothing on a refused line, or after it, changes the timeline that I'm given for the lines before it.
+13. Giving those timelines changes no verdict. A file that replays gets just the same answer, and one that's refused is still refused, for the same problem.
 
 ## Other rules
 - A trace is in the package's own format, which README.md gives.
@@ -46,3 +48,7 @@ There are none.
 - A printed outage has its first ten identifiers and the number of the rest, and every witness.
 - Finding outages may take memory for each outage, and for each different identifier and witness in a climb. It takes none for each send, and keeps none for a climb that fell back to zero.
 - Two timelines are equal if their changes, conflicts, nodes and outages are. A climb that never reached bus-off is no part of one.
+- A folder's file that's cut off, or has a bad or too long line, also gets the timeline of the lines before that one, if they have an event. `at the end` and `to the end` then mean the end of those lines.
+- A file that can't be opened, or whose disk fails partway, gets its refusal alone. So does a text, or a file that's replayed by name.
+- A file is read once, and the reading stops at its refused line.
+- The demo prints such a timeline, or its outages, after the refusal and a line such as `before line 17:`. It still exits with 1.
