@@ -52,9 +52,13 @@ Problem is Shown {
 // This leaves room for a frame with errors at tens of thousands of nodes.
 pub const default_max_line_bytes = 1 << 20
 
-// What came of one file in a folder.
-pub data Report { name: Text, verdict: Verdict }
+// What came of one file in a folder. It has a `partial` if it was refused at a line, and an event
+// came before that line.
+pub data Report { name: Text, verdict: Verdict, partial: Partial? = none }
 pub type Verdict = replayed(Timeline) | failed(Problem)
+
+// The timeline of the lines before the one that was refused. It ends where they do.
+pub data Partial { refused_line: Size, timeline: Timeline }
 
 // Replays each file that's directly in the folder and isn't hidden, in order of name. A file that
 // can't be replayed gets a report too, so this fails only if the folder can't be listed.
@@ -62,7 +66,7 @@ pub fn replay_folder(
   folder: grants.Readable,
   max_line_bytes: Size = default_max_line_bytes,
 ) -> List<Report> fails io.Error uses files.read {
-  claim never uses files except [grants.Readable.list_names, replay_file]
+  claim never uses files except [grants.Readable.list_names, read_trace]
 
   // No trace hides another, and each file that's listed is accounted for.
   claim fails == (grants.Readable.list_names failed _)
@@ -91,20 +95,22 @@ pub fn replay_folder(
 
 // Returns none for what isn't meant as a trace.
 fn report_on(folder: grants.Readable, name: Str, max_line_bytes: Size) -> Report? {
-  claim before replay_file(_, asked, limit) { asked == name and limit == max_line_bytes }
+  claim before read_trace(_, asked, limit) { asked == name and limit == max_line_bytes }
   claim if result is some(report) {
     report.name == name and match report.verdict {
-      :replayed(reported) => last replay_file returned whole and identical(whole, reported)
-      :failed(_) => replay_file failed _
+      :replayed(reported) => last read_trace returned whole and identical(whole, reported)
+      :failed(_) => read_trace failed _
     }
   } else {
-    name.starts_with(".") or replay_file failed :unreadable(io.Error { reason: :is_folder, .. })
+    name.starts_with(".")
+      or read_trace failed Refusal { problem: :unreadable(io.Error { reason: :is_folder, .. }), .. }
   }
 
   if name.starts_with(".") { return none }
-  replayed = replay_file(folder, name, max_line_bytes) catch problem {
+  replayed = read_trace(folder, name, max_line_bytes) catch refusal {
+    Refusal { problem, partial } = take refusal
     if problem is :unreadable(error) and error.reason == :is_folder { return none }
-    return Report { name, verdict: :failed(problem) }
+    return Report { name, verdict: :failed(problem), partial }
   }
 
   Report { name, verdict: :replayed(replayed) }
@@ -137,38 +143,52 @@ pub fn replay_file(
   // Only whole lines are replayed.
   claim before replay_line(_, _, _) { last next_line returned true }
 
-  var replayed = Replay()
-  events = replay_lines(edit replayed, folder, name, max_line_bytes) catch e {
-    match e {
-      io.Error(error) => fail :unreadable(error)
-      BadLine(bad) => fail :malformed(bad)
-      UnfinishedLine(last) => fail :cut_off(last.number)
-      streams.LineTooLong(long) =>
-        fail :malformed(BadLine { line: long.number, mistake: :too_long(max_line_bytes) })
+  read_trace(folder, name, max_line_bytes) catch refusal { fail refusal.problem }
+}
+
+type Refusal { problem: Problem, partial: Partial? = none }
+
+// Replays a file. If it's refused at a line, the refusal has what came before that line.
+fn read_trace(folder: grants.Readable, name: Str, max_line_bytes: Size) -> Timeline fails Refusal {
+  var replayed = Replay(), events = 0
+  replay_lines(edit replayed, edit events, folder, name, max_line_bytes) catch e {
+    (problem, refused_line) = match e {
+      io.Error(error) => fail Refusal { problem: :unreadable(error) }
+      BadLine(bad) => (Problem.malformed(bad), bad.line)
+      UnfinishedLine(last) => (Problem.cut_off(last.number), last.number)
+      streams.LineTooLong(long) => {
+        bad = BadLine { line: long.number, mistake: :too_long(max_line_bytes) }
+        (Problem.malformed(bad), bad.line)
+      }
     }
+
+    // A timeline of no events would pass for a bus that had no trouble.
+    if events == 0 { fail Refusal { problem } }
+    fail Refusal { problem, partial: Partial { refused_line, timeline: replayed.finish() } }
   }
 
-  if events == 0 { fail :no_events }
+  if events == 0 { fail Refusal { problem: :no_events } }
   replayed.finish()
 }
 
-// Returns the number of events. The timeline can't say, since an idle bus leaves no mark on it.
+// Counts the events, even if it then fails. The timeline can't say how many there were, since an
+// idle bus leaves no mark on it.
 fn replay_lines(
   edit replayed: Replay,
+  edit events: Int,
   folder: grants.Readable,
   name: Str,
   max_line_bytes: Size,
-) -> Int {
-  claim if succeeds { result == Replay.record.calls.size }
+) {
+  claim events == old events + Replay.record.calls.size
 
-  var lines = streams.LineReader.new_fail_fast(max_line_bytes), pending = List<u8>(), events = 0
+  var lines = streams.LineReader.new_fail_fast(max_line_bytes), pending = List<u8>()
   folder.read_with(name, chunk => {
     pending.extend(chunk)
     replay_pending(edit replayed, edit events, edit lines, edit pending, ended: false)
   })
 
   replay_pending(edit replayed, edit events, edit lines, edit pending, ended: true)
-  events
 }
 
 // Replays the whole lines that have been read so far, and counts their events.
@@ -179,7 +199,7 @@ fn replay_pending(
   edit pending: List<u8>,
   ended: Bool,
 ) {
-  claim if succeeds { events == old events + Replay.record.calls.size }
+  claim events == old events + Replay.record.calls.size
 
   while next_line(edit lines, edit pending, ended) {
     invariant events == old events + Replay.record.calls.size

@@ -1,4 +1,4 @@
-import confinement { BadLine, Report, Timeline, Verdict }
+import confinement { BadLine, Partial, Report, Timeline, Verdict }
 import grants
 import io
 import system { FakeDisk }
@@ -118,12 +118,13 @@ test "a line can be as long as the caller allows, counting its line ending, and 
   last = "frame brake 1 #{"x".repeat(each(50, 200_000, 3 << 20))}" + each("", "\n", "\r\n")
   put("a", failed_send + last)
   folder = grants.fake_folder()
-  cut_off = Report { name: "a", verdict: :failed(:cut_off(2)) }
+  partial = Partial { refused_line: 2, timeline: confinement.replay_text(failed_send) }
+  cut_off = Report { name: "a", verdict: :failed(:cut_off(2)), partial }
   expect confinement.replay_folder(folder.readable, last.size)
     == [if last.ends_with("\n") { replayed("a", failed_send + last) } else { cut_off }]
   bad = BadLine { line: 2, mistake: :too_long(last.size - 1) }
   expect confinement.replay_folder(folder.readable, last.size - 1)
-    == [Report { name: "a", verdict: :failed(:malformed(bad)) }]
+    == [Report { name: "a", verdict: :failed(:malformed(bad)), partial }]
 }
 
 test "the default limit on a line leaves room for errors at 50,000 nodes" {
@@ -157,10 +158,24 @@ fn verdict_for(text: Str) -> Verdict {
   if timeline.nodes.is_empty() { :failed(:no_events) } else { :replayed(timeline) }
 }
 
+// What should be given for the lines before the one at which that file is refused.
+fn partial_for(text: Str) -> Partial? {
+  refused_line = match verdict_for(text) {
+    :failed(:malformed(bad)) => bad.line
+    :failed(:cut_off(line)) => line
+    else => return none
+  }
+
+  earlier = text.split('\n').list()[..refused_line - 1].map(line => "{line}\n").join("")
+  :replayed(timeline) = verdict_for(earlier) else return none
+  Partial { refused_line, timeline }
+}
+
 test "every short file replays as its text does, or is refused for its first problem" {
   text = List.filled_by(4, _ => each([""] + pieces)).join("") + each("", "\n")
   put("a", text)
-  expect replay_folder() == [Report { name: "a", verdict: verdict_for(text) }]
+  expect replay_folder()
+    == [Report { name: "a", verdict: verdict_for(text), partial: partial_for(text) }]
 }
 
 test "a file may begin with more than one byte order mark, as a text may" {

@@ -271,6 +271,15 @@ fn expect_agreement(steps: [Step]) -> Model {
     expect reports is [Report { verdict: :replayed(from_file), .. }]
       and from_file == replayed
       and "{from_file}" == printed
+
+    // So do the same lines when they come before one that's refused.
+    ending = ["recessive 1408", "frame door 1 errors brake b@d\n{text}\n"][text.size % 2]
+    Fs.files["trace"] = concat([text, "\n", ending])
+    refused = confinement.replay_folder(grants.fake_folder().readable)
+    expect refused is [Report { verdict: :failed(_), partial: some(partial), .. }]
+      and partial.refused_line == model.lines.size + 1
+      and partial.timeline == replayed
+      and "{partial.timeline}" == printed
   }
 
   model
