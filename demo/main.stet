@@ -18,19 +18,24 @@ fn main() -> u8 {
   for report in confinement.replay_folder(grants.readable(options.folder.path())) {
     Console.line("== {report.name}")
     match report.verdict {
-      :replayed(timeline) => if options.outages {
-        print_outages(timeline.outages)
-      } else {
-        print_lines("{timeline}")
-      }
+      :replayed(timeline) => print_replay(timeline, options)
       :failed(problem) => {
         Console.print("not replayed: {problem}")
+        if report.partial is some(partial) {
+          Console.print("before line {partial.refused_line}:")
+          print_replay(partial.timeline, options)
+        }
+
         status = 1
       }
     }
   }
 
   status
+}
+
+fn print_replay(timeline: confinement.Timeline, options: Options) {
+  if options.outages { print_outages(timeline.outages) } else { print_lines("{timeline}") }
 }
 
 fn print_outages(outages: [confinement.Outage]) {

@@ -42,6 +42,9 @@ test "$status" = 1
 diff - "$work/out" <<'END'
 == a
 not replayed: line 17: it has no line ending, so the trace may have been cut off
+before line 17:
+line 16: brake error-active -> error-passive (tx 128, rx 0) on frame 120#0A from brake, with errors at brake
+at the end: brake is error-passive (tx 128, rx 0)
 == b
 not replayed: it has no events
 == c
@@ -50,7 +53,7 @@ line 32: brake error-passive -> bus-off (tx 256, rx 0) on frame 120#0A from brak
 at the end: brake is bus-off (tx 256, rx 0), and has seen 0 of 128 recessive runs
 END
 
-# With --outages, a trace that has none says so, and a refusal is as it is without.
+# With --outages, a trace that has none says so, and so do the lines before a refused one.
 mkdir "$work/quiet"
 head -n 31 "$work/cut/c" > "$work/quiet/a"
 { cat "$work/quiet/a"; printf 'frame brake 120#0A errors brake'; } > "$work/quiet/b"
@@ -62,6 +65,28 @@ diff - "$work/out" <<'END'
 no node went bus-off
 == b
 not replayed: line 32: it has no line ending, so the trace may have been cut off
+before line 32:
+no node went bus-off
+END
+
+# An outage ends with the lines before a bad one. If those have no event, there's only the refusal.
+mkdir "$work/bad"
+{ cat "$work/cut/c"; head -n 2 "$work/cut/c"; printf 'fame brake 1\nrecessive 1408\n'; } > "$work/bad/a"
+printf '# bench run 4\nframe brake 120#0A' > "$work/bad/b"
+status=0
+"$work/demo" --outages "$work/bad" > "$work/out" || status=$?
+test "$status" = 1
+diff - "$work/out" <<'END'
+== a
+not replayed: line 35: expected frame, recessive or dominant, not fame
+before line 35:
+line 32: brake went bus-off
+  climb: from line 1, 32 of 32 sends failed, 32 with no witness
+  identifiers: 120 (32 of 32)
+  witnesses: none
+  away: to the end (frames 2, conflicts 2)
+== b
+not replayed: line 2: it has no line ending, so the trace may have been cut off
 END
 
 # A million frames, in which 31,250 times one of 32 nodes goes bus-off and recovers.
@@ -79,3 +104,16 @@ test "$(grep -c '^at the end: .* error-active (tx 0, rx 0)$' "$work/out")" = 32
 "$work/demo" --outages "$work/long" > "$work/out"
 test "$(grep -c 'went bus-off$' "$work/out")" = 31250
 test "$(grep -c '^  away: until line .* (frames 0, conflicts 0)$' "$work/out")" = 31250
+
+# One more line that's cut off loses none of those outages.
+{
+  echo '== trace'
+  echo 'not replayed: line 1031251: it has no line ending, so the trace may have been cut off'
+  echo 'before line 1031251:'
+  tail -n +2 "$work/out"
+} > "$work/expected"
+printf 'frame ecu0 0 err' >> "$work/long/trace"
+status=0
+"$work/demo" --outages "$work/long" > "$work/out" || status=$?
+test "$status" = 1
+cmp "$work/expected" "$work/out"
