@@ -98,8 +98,11 @@ fn report_on(folder: grants.Readable, name: Str, max_line_bytes: Size) -> Report
   claim before read_trace(_, asked, limit) { asked == name and limit == max_line_bytes }
   claim if result is some(report) {
     report.name == name and match report.verdict {
-      :replayed(reported) => last read_trace returned whole and identical(whole, reported)
-      :failed(_) => read_trace failed _
+      :replayed(reported) =>
+        last read_trace returned whole and identical(whole, reported) and report.partial is none
+      :failed(problem) => any read_trace failed refusal {
+        identical(refusal.problem, problem) and identical(refusal.partial, report.partial)
+      }
     }
   } else {
     name.starts_with(".")
@@ -124,24 +127,14 @@ pub fn replay_file(
   name: Str,
   max_line_bytes: Size = default_max_line_bytes,
 ) -> Timeline fails Problem uses files.read {
-  claim never uses files except [grants.Readable.read_with]
-  claim before grants.Readable.read_with(_, asked, _) { asked == name }
+  claim never uses files except [read_trace]
+  claim before read_trace(_, asked, limit) { asked == name and limit == max_line_bytes }
+  claim if succeeds { last read_trace returned whole and identical(whole, result) }
+  claim if fails Problem(problem) {
+    any read_trace failed refusal { identical(refusal.problem, problem) }
+  }
 
-  // A read that stops early never passes for the whole trace, and nor does one with a bad line.
-  claim (succeeds or fails :no_events)
-    == (grants.Readable.read_with returned _
-      and not (replay_line failed _)
-      and not (next_line failed _))
-
-  // A file that recorded nothing never gets a timeline, and no other is said to have no events.
-  claim if succeeds { Replay.record.calls.size > 0 }
-  claim if fails :no_events { Replay.record.calls.size == 0 }
-
-  // Every bus-off has its outage, and each outage adds up.
-  claim if succeeds { explains_outages(result) }
-
-  // Only whole lines are replayed.
-  claim before replay_line(_, _, _) { last next_line returned true }
+  claim fails == (read_trace failed _)
 
   read_trace(folder, name, max_line_bytes) catch refusal { fail refusal.problem }
 }
@@ -150,6 +143,43 @@ type Refusal { problem: Problem, partial: Partial? = none }
 
 // Replays a file. If it's refused at a line, the refusal has what came before that line.
 fn read_trace(folder: grants.Readable, name: Str, max_line_bytes: Size) -> Timeline fails Refusal {
+  claim never uses files except [grants.Readable.read_with]
+  claim before grants.Readable.read_with(_, asked, _) { asked == name }
+  claim grants.Readable.read_with.calls.size == 1
+
+  // A read that stops early never passes for the whole trace, and nor does one with a bad line.
+  claim (succeeds or fails Refusal { problem: :no_events, .. })
+    == (grants.Readable.read_with returned _
+      and not (replay_line failed _)
+      and not (next_line failed _))
+
+  // A file that recorded nothing never gets a timeline, and no other is said to have no events.
+  claim if succeeds { Replay.record.calls.size > 0 }
+  claim if fails Refusal { problem: :no_events, .. } { Replay.record.calls.size == 0 }
+
+  // Every bus-off has its outage, and each outage adds up.
+  claim if succeeds { explains_outages(result) }
+
+  // Only whole lines are replayed.
+  claim before replay_line(_, _, _) { last next_line returned true }
+
+  // Nothing after a refused line is replayed, and the line itself leaves the replay as it was.
+  claim before replay_line(_, _, _) { not (replay_line failed _) and not (next_line failed _) }
+
+  // What came before is given exactly when a line was refused after an event, so a disk's failure
+  // has none. It's under that line's number, and its outages are as sound as any timeline's.
+  claim if fails Refusal { problem, partial } {
+    if partial is some(given) {
+      refused_line_of(problem) == given.refused_line
+        and Replay.record.calls.size > 0
+        and explains_outages(given.timeline)
+        and last Replay.finish returned finished
+        and identical(finished, given.timeline)
+    } else {
+      refused_line_of(problem) is none or Replay.record.calls.size == 0
+    }
+  }
+
   var replayed = Replay(), events = 0
   replay_lines(edit replayed, edit events, folder, name, max_line_bytes) catch e {
     (problem, refused_line) = match e {
@@ -169,6 +199,14 @@ fn read_trace(folder: grants.Readable, name: Str, max_line_bytes: Size) -> Timel
 
   if events == 0 { fail Refusal { problem: :no_events } }
   replayed.finish()
+}
+
+spec fn refused_line_of(problem: Problem) -> Size? {
+  match problem {
+    :malformed(bad) => bad.line
+    :cut_off(line) => line
+    :unreadable(_) | :no_events => none
+  }
 }
 
 // Counts the events, even if it then fails. The timeline can't say how many there were, since an
@@ -200,6 +238,7 @@ fn replay_pending(
   ended: Bool,
 ) {
   claim events == old events + Replay.record.calls.size
+  claim fails == (replay_line failed _ or next_line failed _)
 
   while next_line(edit lines, edit pending, ended) {
     invariant events == old events + Replay.record.calls.size
@@ -258,6 +297,7 @@ fn replay_line(edit replayed: Replay, bytes: [u8], line: Size) -> Bool fails Bad
 
   claim trace.parse_line.calls.size == 1
   claim fails == (trace.parse_line failed _)
+  claim if fails { identical(replayed, old replayed) }
   claim Replay.record.calls.size == Int(trace.parse_line returned some(_))
   claim if succeeds { Replay.record.calls.size == Int(result) }
   claim every past: List<trace.Event> {
