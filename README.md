@@ -23,7 +23,7 @@ fn main() {
 
 | Call | What it replays |
 |-|-|
-| `replay_folder(folder)` | Each file directly in the folder whose name doesn't begin with a dot, in order of name. A file that can't be read, has a bad line, was cut off or has no events gets a report that says so. |
+| `replay_folder(folder)` | Each file directly in the folder whose name doesn't begin with a dot, in order of name. A file that can't be read, has a bad line, was cut off or has no events gets a report that says so. One that's refused at a line also gets [what came before it](#before-a-refused-line). |
 | `replay_file(folder, name)` | One file in the folder or below it. |
 | `replay_text(text)` | A trace that's already in memory. |
 
@@ -40,6 +40,32 @@ To try the demo, which prints the timelines or the outages of any folder:
     stet build demo/main.stet -o tmp/demo
     tmp/demo demo/traces
     tmp/demo --outages demo/traces
+
+## Before a refused line
+If a file in a folder was cut off, or has a line that's bad or too long, its verdict is `:failed`, and its report's `partial` has the `refused_line`'s number and the `timeline` of the lines before that one:
+
+```stet
+for report in confinement.replay_folder(grants.readable("traces")) {
+  if report.partial is some(partial) {
+    Console.line("{report.name}, before line {partial.refused_line}:")
+    for change in partial.timeline.changes {
+      Console.line("line {change.line}: {change.node} is {change.to.title}")
+    }
+  }
+}
+```
+
+It's a `Timeline` like any other, with its changes, conflicts, nodes and outages. The replay stops at the refused line, so `at the end` and `to the end` mean the end of the lines before it. The demo prints it, or its outages, after the refusal, and still exits with 1:
+
+```text
+== a
+not replayed: line 17: it has no line ending, so the trace may have been cut off
+before line 17:
+line 16: brake error-active -> error-passive (tx 128, rx 0) on frame 120#0A from brake, with errors at brake
+at the end: brake is error-passive (tx 128, rx 0)
+```
+
+`partial` is none if the file was replayed, if it couldn't be opened or its disk failed partway, or if no event came before the refused line. `replay_file` and `replay_text` fail with the problem alone.
 
 ## Outages
 An `Outage` prints itself as `"{outage}"`, in five lines:
@@ -96,7 +122,7 @@ These hold for the function that every replay hands its events to, for any numbe
 - Each event yields one change for each node whose state it changed, with the right line, states, counters and cause, and yields no others. They're in the order that they happened, and ties are in the order that the trace first named their nodes. Earlier changes stay as they were, and every node is in the state that its latest change gave it, or active if it has none.
 - A node gets a conflict exactly when a frame names it while it's bus-off.
 
-These hold for every timeline that `replay_text` or `replay_file` returns:
+These hold for every timeline that `replay_text` or `replay_file` returns, and for a `partial` one:
 
 - Every change to bus-off has exactly one outage, in the same order, and there are no other outages. It has that change's node and line, and the line of the node's next recovery, or none if there isn't one.
 - Eight times an outage's failed sends, less its good ones, is exactly the transmit counter at the bus-off. Its identifiers' counts sum to its failed sends and its sends.
@@ -110,9 +136,10 @@ Around the function that takes the events, the proofs go this far:
 | Reading a line | If a line's words are accepted, its event has just the sender, content, set of errors or count that they spell. | Finding the words, dropping comments, the order of a frame's errors, and which lines are accepted or refused, and why |
 | `replay_text` | Each line is replayed once, in order and under its own number. It fails exactly when a line is refused. The nodes that it returns are as the rules say after all of the events. | Which bad line its failure names, and that it returns every change and conflict that was recorded |
 | `replay_file` | It reads only the file that was asked for, and succeeds exactly when that read finished, no line was refused, too long or unfinished, and at least one event was replayed. A line is only replayed once it has been checked to end with a line feed. | Cutting the file into numbered lines, which ones are too long or unfinished, that it gives what `replay_text` would, and which problem it reports |
-| `replay_folder` | It fails only if the folder can't be listed. Every name in the listing gets a report, unless it's hidden or a folder. | That the list has each file's own verdict, in order of name, and nothing else |
+| Before a refused line | A refused line leaves the replay as it was, and no later line is replayed. A refusal has a timeline exactly when its problem names a line and an event was replayed, and it's given under that line's number. | That it's just what `replay_text` would give for the earlier lines, and that a disk's failure is reported as one |
+| `replay_folder` | It fails only if the folder can't be listed. Every name in the listing gets a report, unless it's hidden or a folder. It reads files with the same function as `replay_file`. | That the list has each file's own verdict and `partial`, in order of name, and nothing else |
 | Printing | Nothing | All of it |
 
-The tests include a comparison with a separate model that goes bit by bit and counts back through the trace for each outage, every short file against its text, traces that are cut at every byte, limits on memory, a disk that fails at each point of a long file, and a million frames in a real folder.
+The tests include a comparison with a separate model that goes bit by bit and counts back through the trace for each outage, every short file against its text, traces that are cut at every byte, each kind of refused line where a long file's pieces meet, limits on memory, a disk that fails at each point of a long file, and a million frames in a real folder.
 
 The compiler checks that the package uses nothing outside itself but reading files, and that it only does so by listing and reading through a handle. That a name or a link can't lead out of the folder is checked at run time, by the handle. The proofs are about calls that return, so they don't rule out running out of memory, and checks at run time stop a receive counter, an outage's counts and a file's count of events from overflowing 64 bits.
