@@ -113,33 +113,35 @@ A cut that falls exactly at the end of a line can't be seen, so the lines before
 Files are read a line at a time. The work grows with lines times nodes, and the memory with changes, conflicts and outages. Ten million good frames among 32 nodes (400 MB) took 7 seconds and under 15 MB of memory, and 440,000 changes among 110 nodes took 56 MB. Printing those took 740 MB, since each change is printed with all of its frame's errors.
 
 ## What's proved
-These hold for the function that every replay hands its events to, for any number of nodes and stretches of any length. rules.stet has the bit-by-bit rules that it's held to.
+These rules are proved for each event that's replayed, with any number of nodes and stretches of any length. rules.stet spells them out bit by bit. Getting from a trace's text to its events, and handing the timeline back to you, are partly proved and partly only tested. The table below says which is which.
 
 - A transmit error adds 8, a receive error adds 1, and a success takes 1 off its own counter, but never below zero. Frames don't move a bus-off node's counters. A node that's first named late in a trace counts just as if it had been known from the start.
 - A node is bus-off exactly when its transmit counter is above 255, and otherwise passive exactly when either counter is above 127.
 - Only a frame that it sent, with an error of its own, takes a node off the bus.
-- Whatever bits and frames a bus-off node sees, it comes back on its 128th complete run of 11 recessive bits and not before, active and with both counters at zero. Its change names that very bit. It doesn't matter how a stretch of recessive bits is cut up, and 1,408 in a row leave no node bus-off.
+- A bus-off node comes back on its 128th complete run of 11 recessive bits and not before, active and with both counters at zero. Its change names that very bit. It doesn't matter how a stretch is split among `recessive` lines, and 1,408 bits in a row leave no node bus-off.
 - Each event yields one change for each node whose state it changed, with the right line, states, counters and cause, and yields no others. They're in the order that they happened, and ties are in the order that the trace first named their nodes. Earlier changes stay as they were, and every node is in the state that its latest change gave it, or active if it has none.
 - A node gets a conflict exactly when a frame names it while it's bus-off.
 
-These hold for every timeline that `replay_text` or `replay_file` returns, and for a `partial` one:
+These are proved of each finished timeline, whether it's of a text, a file or the lines before a refused one:
 
 - Every change to bus-off has exactly one outage, in the same order, and there are no other outages. It has that change's node and line, and the line of the node's next recovery, or none if there isn't one.
 - Eight times an outage's failed sends, less its good ones, is exactly the transmit counter at the bus-off. Its identifiers' counts sum to its failed sends and its sends.
 
 The rest of an outage is only tested: where its climb begins, and so how many sends it has, which identifier each send is counted under, the witnesses, the order of both lists, and the frames and conflicts of the time away. So is the limit on memory.
 
-Around the function that takes the events, the proofs go this far:
+For reading traces and returning the answers, the proofs go this far:
 
 | Part | Proved | Only tested |
 |-|-|-|
 | Reading a line | If a line's words are accepted, its event has just the sender, content, set of errors or count that they spell. | Finding the words, dropping comments, the order of a frame's errors, and which lines are accepted or refused, and why |
-| `replay_text` | Each line is replayed once, in order and under its own number. It fails exactly when a line is refused. The nodes that it returns are as the rules say after all of the events. | Which bad line its failure names, and that it returns every change and conflict that was recorded |
-| `replay_file` | It reads only the file that was asked for, and succeeds exactly when that read finished, no line was refused, too long or unfinished, and at least one event was replayed. A line is only replayed once it has been checked to end with a line feed. | Cutting the file into numbered lines, which ones are too long or unfinished, that it gives what `replay_text` would, and which problem it reports |
-| Before a refused line | A refused line leaves the replay as it was, and no later line is replayed. A refusal has a timeline exactly when its problem names a line and an event was replayed, and it's given under that line's number. | That it's just what `replay_text` would give for the earlier lines, and that a disk's failure is reported as one |
+| `replay_text` | Each line is replayed once, in order and under its own number. It fails exactly when a line is refused. The nodes that it returns are as the rules say after all of the events. | Which bad line its failure names, and the changes and conflicts that it returns |
+| `replay_file` | It reads only the file that was asked for, once. It succeeds exactly when the read finished, no line was refused and an event was replayed. A line is only replayed after a check that it ends with a line feed. | That every line is looked at, under its own number. That a cut-off file or too long a line is noticed. That the nodes, changes and conflicts are what `replay_text` would give, and which problem it reports |
+| Before a refused line | Neither a refused line nor any later one is replayed. A refused file has a `partial` exactly when its problem names a line and an event was replayed. Its `refused_line` is the line that the problem names. | That its timeline is what `replay_text` would give for the earlier lines, and that a disk's failure is reported as one |
 | `replay_folder` | It fails only if the folder can't be listed. Every name in the listing gets a report, unless it's hidden or a folder. It reads files with the same function as `replay_file`. | That the list has each file's own verdict and `partial`, in order of name, and nothing else |
 | Printing | Nothing | All of it |
 
 The tests include a comparison with a separate model that goes bit by bit and counts back through the trace for each outage, every short file against its text, traces that are cut at every byte, each kind of refused line where a long file's pieces meet, limits on memory, a disk that fails at each point of a long file, and a million frames in a real folder.
 
-The compiler checks that the package uses nothing outside itself but reading files, and that it only does so by listing and reading through a handle. That a name or a link can't lead out of the folder is checked at run time, by the handle. The proofs are about calls that return, so they don't rule out running out of memory, and checks at run time stop a receive counter, an outage's counts and a file's count of events from overflowing 64 bits.
+The compiler checks that the package uses nothing outside itself but reading files, and that it only does so by listing and reading through a handle. That a name or a link can't lead out of the folder is checked at run time, by the handle.
+
+The proofs are about calls that return, so they don't rule out a panic, a hang or running out of memory. Checks at run time panic if a count would overflow 64 bits, or if the package's own records disagree.
