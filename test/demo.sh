@@ -89,6 +89,29 @@ line 32: brake went bus-off
 not replayed: line 2: it has no line ending, so the trace may have been cut off
 END
 
+# A trace is refused if it's overwritten in place, which goes on here for as long as the demo runs.
+mkdir "$work/live"
+{ yes 'frame brake 120#0A # no errors.' | head -n 3000000; cat "$work/cut/c"; } > "$work/live/a"
+cp "$work/cut/c" "$work/live/b"
+{
+  status=0
+  "$work/demo" --outages "$work/live" > "$work/out" || status=$?
+  echo "$status" > "$work/status"
+} &
+until test -s "$work/status"; do cat "$work/cut/c" 1<> "$work/live/a"; done
+wait
+diff - "$work/out" <<'END'
+== a
+not replayed: it changed while it was being read
+== b
+line 32: brake went bus-off
+  climb: from line 1, 32 of 32 sends failed, 32 with no witness
+  identifiers: 120 (32 of 32)
+  witnesses: none
+  away: to the end (frames 0, conflicts 0)
+END
+test "$(cat "$work/status")" = 1
+
 # A million frames, in which 31,250 times one of 32 nodes goes bus-off and recovers.
 mkdir "$work/long"
 awk 'BEGIN {
