@@ -153,6 +153,13 @@ fn read_trace(folder: grants.Readable, name: Str, max_line_bytes: Size) -> Timel
       and not (replay_line failed _)
       and not (next_line failed _))
 
+  // A timeline, whole or partial, is of a file that had one size and one modification time before
+  // the read and after it.
+  claim before grants.Readable.read_with(_, _, _) { grants.Readable.stat(_, name) returned _ }
+  claim if succeeds or fails Refusal { partial: some(_), .. } {
+    has_looked_since_reading(name) and not has_seen_a_change()
+  }
+
   // A file that recorded nothing never gets a timeline, and no other is said to have no events.
   claim if succeeds { Replay.record.calls.size > 0 }
   claim if fails Refusal { problem: :no_events, .. } { Replay.record.calls.size == 0 }
@@ -199,6 +206,19 @@ fn read_trace(folder: grants.Readable, name: Str, max_line_bytes: Size) -> Timel
 
   if events == 0 { fail Refusal { problem: :no_events } }
   replayed.finish()
+}
+
+spec fn has_looked_since_reading(name: Str) -> Bool {
+  (after grants.Readable.read_with(_, _, _) returned _ { grants.Readable.stat(_, name) returned _ })
+    and (after grants.Readable.read_with(_, _, _) failed _ { grants.Readable.stat(_, name) returned _ })
+}
+
+spec fn has_seen_a_change() -> Bool {
+  any grants.Readable.stat(_, _) returned one {
+    any grants.Readable.stat(_, _) returned other {
+      one?.size != other?.size or one?.modified != other?.modified
+    }
+  }
 }
 
 spec fn refused_line_of(problem: Problem) -> Size? {

@@ -1,7 +1,8 @@
 // A file that changes while it's being read is refused, since what was read may be of no recording.
 import confinement { Report }
+import file_details
 import grants
-import system { At, FakeDisk, OpenFile }
+import system { FakeDisk, FileTime, OpenFile }
 
 with Fs, Disk, FileInfo, FileControl = FakeDisk.new()
 
@@ -9,7 +10,8 @@ const failed_send = "frame brake 120#0A errors brake\n"
 const good_send = "frame brake 120#0A # no errors.\n"
 
 // Another program, which writes over the file `a` in place once this many bytes have been read.
-type Meddler { after_bytes: Int, contents: List<u8>? }
+// It then gives the file this modification time, if there is one.
+type Meddler { after_bytes: Int, contents: List<u8>?, modified: FileTime? = none }
 
 Meddler is Disk {
   forward open, open_like, open_to_change, open_above, save_target, draft, draft_in_turn, draft_like
@@ -18,8 +20,31 @@ Meddler is Disk {
   forward keep_open, free_space, close, real_path
 
   fn read_at_yielding(edit self, f: OpenFile, at: Int, edit into: [u8]) -> Disk.read_at_yielding {
-    if at >= @after_bytes and @contents.take() is some(contents) { Fs.write_file("a", contents) }
+    if at >= @after_bytes and @contents.take() is some(contents) {
+      Fs.write_file("a", contents)
+      if @modified is some(time) { set_time(time) }
+    }
+
     Disk.read_at_yielding(f, at, edit into)
+  }
+}
+
+fn set_time(time: FileTime) {
+  file_details.set_times("a", time, time) catch e { panic("the file's time can be set: {e}") }
+}
+
+// Replays `a` alone and with its folder, and expects both to be refused as changed.
+fn expect_changed(text: Str, meddler: Meddler) {
+  folder = grants.fake_folder()
+  Fs.write_file("a", text)
+  reports = with Disk = copy meddler { confinement.replay_folder(folder.readable) }
+  expect reports is [report] and report.partial is none
+  :failed(problem) = reports[0].verdict else panic("the file was replayed")
+  expect "{problem}" == "it changed while it was being read"
+
+  Fs.write_file("a", text)
+  with Disk = copy meddler {
+    expect confinement.replay_file(folder.readable, "a") fails problem
   }
 }
 
@@ -35,4 +60,56 @@ test "a file that's overwritten during its replay doesn't pass for a healthy bus
     and "{problem}" == "it changed while it was being read"
   expect reports[0].partial is none
   expect reports[1..] == [Report { name: "b", verdict: :replayed(confinement.replay_text(failed)) }]
+}
+
+test "a file that's added to, cut down or spoiled when half of it has been read is refused" {
+  set_time_limit(120s)
+  text = good_send.repeat(100_000)
+  spoiled = good_send.repeat(89_999) + "frake" + text[good_send.size * 89_999 + 5..]
+  contents = each(text + failed_send, good_send.repeat(10), spoiled)
+  expect_changed(text, Meddler { after_bytes: text.size / 2, contents: copy contents.bytes })
+}
+
+test "the same file replays if it's left untouched" {
+  Fs.write_file("a", good_send.repeat(100_000))
+  timeline = confinement.replay_file(grants.fake_folder().readable, "a")
+  expect timeline.nodes["brake"].transmit_errors == 0
+}
+
+// Each of these fills more than one of the pieces that a file is read in.
+const padding = "# {"x".repeat(997)}\n".repeat(70)
+
+// A file for each answer that one can get. No two have the same size.
+const recordings: List<Text> = [
+  failed_send + padding + failed_send,
+  good_send + padding + "frame brake",
+  good_send + padding + "frake\n" + padding,
+  good_send + padding + "x".repeat(confinement.default_max_line_bytes + 1),
+  padding,
+]
+
+test "whatever a file held, whatever is written over it and whenever, it's refused as changed" {
+  (text, contents) = (each(recordings), each(recordings + [""]))
+  expect_changed(text, Meddler { after_bytes: each(0, 1), contents: copy contents.bytes })
+}
+
+test "a change is seen up to the very end of the read" {
+  text = each(recordings[..2])
+  expect_changed(text, Meddler { after_bytes: text.size, contents: copy text.bytes })
+}
+
+test "a new size is enough, and so is a new time, whether it's earlier or later" {
+  (added, seconds, nanos) = each(("\n", 0, 0), ("", 0, 1), ("", 1, 0), ("", -1, 0))
+  folder = grants.fake_folder()
+  Fs.write_file("a", failed_send)
+  set_time(FileTime.from_seconds(1000))
+  meddler = Meddler {
+    after_bytes: 0,
+    contents: concat([failed_send, added]),
+    modified: FileTime.from_seconds(1000 + seconds, nanos),
+  }
+
+  reports = with Disk = copy meddler { confinement.replay_folder(folder.readable) }
+  expect reports[0].verdict is :failed(problem)
+    and "{problem}" == "it changed while it was being read"
 }
