@@ -1,7 +1,7 @@
 # Notes
 
 ## Open questions
-- Should a refused file get an empty timeline when no event came before its refused line? The ticket asks for the timeline of the lines before any such line, but rule 9 says that a file with no events never gets one, and by rule 12 an event on or after that line can't count. Rule 9 is kept, so such a file gets its refusal alone, and the demo doesn't say `no node went bus-off` of a recording that has nothing in it.
+- Should a trace that's a symbolic link be refused, or read twice? A read-only handle gives a link's own size and time, and not those of the file that it leads to. So if that file is overwritten during the replay, it isn't seen, and can pass for a healthy bus. Refusing links would change the answer for unchanged files, and a second read to compare is against the rule that a file is read once. So links are replayed, and README.md warns of it.
 
 ## Rules that must always hold
 1. My node's counters are exact: 8 more for a transmit error, 1 more for a receive error, 1 less for a success, and never below zero.
@@ -17,6 +17,7 @@
 11. An outage adds up. Eight times its failed sends, less its good ones, is exactly the transmit counter at the bus-off, and its identifiers' counts sum to its failed sends and its sends.
 12. Nothing on a refused line, or after it, changes the timeline that I'm given for the lines before it.
 13. Giving those timelines changes no verdict. A file that replays gets just the same answer, and one that's refused is still refused, for the same problem.
+14. A file that's seen to change while it's being read never gets a timeline, whole or partial. One that stays unchanged is never refused as changed.
 
 ## Other rules
 - A trace is in the package's own format, which README.md gives.
@@ -50,5 +51,7 @@
 - Two timelines are equal if their changes, conflicts, nodes and outages are. A climb that never reached bus-off is no part of one.
 - A folder's file that's cut off, or has a bad or too long line, also gets the timeline of the lines before that one, if they have an event. `at the end` and `to the end` then mean the end of those lines.
 - A file that can't be opened, or whose disk fails partway, gets its refusal alone. So does a text, or a file that's replayed by name.
+- What can't be opened, because it's a folder, a pipe or denied, isn't being read, so it's never refused as changed.
+- A file whose size and time can't be looked at, before the read or after it, is refused as unreadable.
 - A file is read once, and the reading stops at its refused line.
 - The demo prints such a timeline, or its outages, after the refusal and a line such as `before line 17:`. It still exits with 1.

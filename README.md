@@ -23,7 +23,7 @@ fn main() {
 
 | Call | What it replays |
 |-|-|
-| `replay_folder(folder)` | Each file directly in the folder whose name doesn't begin with a dot, in order of name. A file that can't be read, has a bad line, was cut off or has no events gets a report that says so. One that's refused at a line also gets [what came before it](#before-a-refused-line). |
+| `replay_folder(folder)` | Each file directly in the folder whose name doesn't begin with a dot, in order of name. A file that can't be read, [changes meanwhile](#files-that-change), has a bad line, was cut off or has no events gets a report that says so. One that's refused at a line also gets [what came before it](#before-a-refused-line). |
 | `replay_file(folder, name)` | One file in the folder or below it. |
 | `replay_text(text)` | A trace that's already in memory. |
 
@@ -65,7 +65,16 @@ line 16: brake error-active -> error-passive (tx 128, rx 0) on frame 120#0A from
 at the end: brake is error-passive (tx 128, rx 0)
 ```
 
-`partial` is none if the file was replayed, if it couldn't be opened or its disk failed partway, or if no event came before the refused line. `replay_file` and `replay_text` fail with the problem alone.
+`partial` is none if the file was replayed, if it couldn't be opened or its disk failed partway, if it changed while it was being read, or if no event came before the refused line. `replay_file` and `replay_text` fail with the problem alone.
+
+## Files that change
+A file whose size or modification time changes while it's being read is refused as `:changed`, even if it was only added to. That prints as `it changed while it was being read`. It comes before any problem with a line, and brings no `partial`. A file that's replaced or removed meanwhile may be refused too.
+
+The size and time are compared before the read and after it, so these changes can't be seen, and can give the answer for a mixture of two recordings:
+- One that keeps the size and leaves the time as it was. That's so of a write within the same tick of the disk's clock as the one before it (a few milliseconds, or 2 seconds on FAT), one that was already under way, one that puts the old time back, and often one through a memory mapping or from another machine.
+- One to a file whose name in the folder is a symbolic link, such as `latest`. The handle only gives the link's own size and time, so replay such a file by its real name.
+
+A folder is listed once, at the start, so a trace that's added or renamed after that is left out. A folder that's still being recorded to is best copied first.
 
 ## Outages
 An `Outage` prints itself as `"{outage}"`, in five lines:
@@ -135,12 +144,13 @@ For reading traces and returning the answers, the proofs go this far:
 |-|-|-|
 | Reading a line | If a line's words are accepted, its event has just the sender, content, set of errors or count that they spell. | Finding the words, dropping comments, the order of a frame's errors, and which lines are accepted or refused, and why |
 | `replay_text` | Each line is replayed once, in order and under its own number. It fails exactly when a line is refused. The nodes that it returns are as the rules say after all of the events. | Which bad line its failure names, and the changes and conflicts that it returns |
-| `replay_file` | It reads only the file that was asked for, once. It succeeds exactly when the read finished, no line was refused and an event was replayed. A line is only replayed after a check that it ends with a line feed. | That every line is looked at, under its own number. That a cut-off file or too long a line is noticed. That the nodes, changes and conflicts are what `replay_text` would give, and which problem it reports |
+| `replay_file` | It reads only the file that was asked for, and at most once. It succeeds exactly when the read finished, no line was refused, an event was replayed, and the file could be looked at and wasn't seen to change. A line is only replayed after a check that it ends with a line feed. | That every line is looked at, under its own number. That a cut-off file or too long a line is noticed. That the nodes, changes and conflicts are what `replay_text` would give, and which problem it reports |
+| A file that changes | A file only gets a timeline, whole or partial, if the handle gave the same size and modification time before the read and after it. It's refused as changed exactly when two such looks differed, and then has no `partial`. | That a write changes what the handle gives, and that a file which gets no timeline anyway is looked at again |
 | Before a refused line | Neither a refused line nor any later one is replayed. A refused file has a `partial` exactly when its problem names a line and an event was replayed. Its `refused_line` is the line that the problem names. | That its timeline is what `replay_text` would give for the earlier lines, and that a disk's failure is reported as one |
 | `replay_folder` | It fails only if the folder can't be listed. Every name in the listing gets a report, unless it's hidden or a folder. It reads files with the same function as `replay_file`. | That the list has each file's own verdict and `partial`, in order of name, and nothing else |
 | Printing | Nothing | All of it |
 
-The tests include a comparison with a separate model that goes bit by bit and counts back through the trace for each outage, every short file against its text, traces that are cut at every byte, each kind of refused line where a long file's pieces meet, limits on memory, a disk that fails at each point of a long file, and a million frames in a real folder.
+The tests include a comparison with a separate model that goes bit by bit and counts back through the trace for each outage, every short file against its text, traces that are cut at every byte, each kind of refused line where a long file's pieces meet, limits on memory, a disk that fails at each point of a long file, files that are overwritten as they're read, and a million frames in a real folder.
 
 The compiler checks that the package uses nothing outside itself but reading files, and that it only does so by listing and reading through a handle. That a name or a link can't lead out of the folder is checked at run time, by the handle.
 

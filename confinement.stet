@@ -8,6 +8,7 @@ must only panic explicitly
 import grants
 import io
 import streams
+import system { FileTime }
 import ./climb
 import ./node
 import ./outage
@@ -36,6 +37,7 @@ pub type Problem =
   | malformed(BadLine)
   | cut_off(Size)  // the number of the last line, which has no line ending
   | no_events
+  | changed  // its size or modification time did, while it was being read
 
 Problem is Shown {
   fn text(self) -> LogLine {
@@ -44,6 +46,7 @@ Problem is Shown {
       :malformed(bad) => "{bad}"
       :cut_off(line) => "line {line}: it has no line ending, so the trace may have been cut off"
       :no_events => "it has no events"
+      :changed => "it changed while it was being read"
     }
   }
 }
@@ -121,7 +124,8 @@ fn report_on(folder: grants.Readable, name: Str, max_line_bytes: Size) -> Report
 
 // Replays one file in the folder or below it. It's read in pieces, so it needn't fit in memory.
 // A line is refused if it has more than `max_line_bytes`, counting its line ending. The last
-// line has to end with a line feed too, and the file has to have an event.
+// line has to end with a line feed too, and the file has to have an event, and keep its size and
+// modification time while it's being read.
 pub fn replay_file(
   folder: grants.Readable,
   name: Str,
@@ -143,15 +147,18 @@ type Refusal { problem: Problem, partial: Partial? = none }
 
 // Replays a file. If it's refused at a line, the refusal has what came before that line.
 fn read_trace(folder: grants.Readable, name: Str, max_line_bytes: Size) -> Timeline fails Refusal {
-  claim never uses files except [grants.Readable.read_with]
+  claim never uses files except [grants.Readable.read_with, grants.Readable.stat]
   claim before grants.Readable.read_with(_, asked, _) { asked == name }
-  claim grants.Readable.read_with.calls.size == 1
+  claim before grants.Readable.stat(_, asked) { asked == name }
+  claim grants.Readable.read_with.calls.size == Int(grants.Readable.stat returned _)
 
   // A read that stops early never passes for the whole trace, and nor does one with a bad line.
   claim (succeeds or fails Refusal { problem: :no_events, .. })
     == (grants.Readable.read_with returned _
       and not (replay_line failed _)
-      and not (next_line failed _))
+      and not (next_line failed _)
+      and not (grants.Readable.stat failed _)
+      and not has_seen_a_change())
 
   // A timeline, whole or partial, is of a file that had one size and one modification time before
   // the read and after it.
@@ -159,6 +166,9 @@ fn read_trace(folder: grants.Readable, name: Str, max_line_bytes: Size) -> Timel
   claim if succeeds or fails Refusal { partial: some(_), .. } {
     has_looked_since_reading(name) and not has_seen_a_change()
   }
+
+  // A change comes before any problem with a line, and no other file is said to have changed.
+  claim (fails Refusal { problem: :changed, .. }) == has_seen_a_change()
 
   // A file that recorded nothing never gets a timeline, and no other is said to have no events.
   claim if succeeds { Replay.record.calls.size > 0 }
@@ -187,8 +197,15 @@ fn read_trace(folder: grants.Readable, name: Str, max_line_bytes: Size) -> Timel
     }
   }
 
+  stamp = stamp_of(folder, name)
   var replayed = Replay(), events = 0
   replay_lines(edit replayed, edit events, folder, name, max_line_bytes) catch e {
+    // A change can look like a bad line, or a read that failed. But what couldn't be opened wasn't
+    // being read, and a subfolder that's being recorded to is still no trace.
+    if e is not io.Error { reason: :is_folder | :not_file | :denied, .. } {
+      check_unchanged(folder, name, stamp)
+    }
+
     (problem, refused_line) = match e {
       io.Error(error) => fail Refusal { problem: :unreadable(error) }
       BadLine(bad) => (Problem.malformed(bad), bad.line)
@@ -204,13 +221,29 @@ fn read_trace(folder: grants.Readable, name: Str, max_line_bytes: Size) -> Timel
     fail Refusal { problem, partial: Partial { refused_line, timeline: replayed.finish() } }
   }
 
+  check_unchanged(folder, name, stamp)
   if events == 0 { fail Refusal { problem: :no_events } }
   replayed.finish()
 }
 
+type Stamp { size: Int, modified: FileTime }
+
+// Returns none if there's no such file. A handle doesn't follow a link here, so a link's stamp is
+// its own.
+fn stamp_of(folder: grants.Readable, name: Str) -> Stamp? fails Refusal {
+  found = folder.stat(name) catch error { fail Refusal { problem: :unreadable(error) } }
+  found.map(stat => Stamp { size: stat.size, modified: stat.modified })
+}
+
+fn check_unchanged(folder: grants.Readable, name: Str, earlier: Stamp?) fails Refusal {
+  if stamp_of(folder, name) != earlier { fail Refusal { problem: :changed } }
+}
+
 spec fn has_looked_since_reading(name: Str) -> Bool {
   (after grants.Readable.read_with(_, _, _) returned _ { grants.Readable.stat(_, name) returned _ })
-    and (after grants.Readable.read_with(_, _, _) failed _ { grants.Readable.stat(_, name) returned _ })
+    and (after grants.Readable.read_with(_, _, _) failed _ {
+      grants.Readable.stat(_, name) returned _
+    })
 }
 
 spec fn has_seen_a_change() -> Bool {
@@ -225,7 +258,7 @@ spec fn refused_line_of(problem: Problem) -> Size? {
   match problem {
     :malformed(bad) => bad.line
     :cut_off(line) => line
-    :unreadable(_) | :no_events => none
+    :unreadable(_) | :no_events | :changed => none
   }
 }
 

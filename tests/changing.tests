@@ -33,18 +33,20 @@ fn set_time(time: FileTime) {
   file_details.set_times("a", time, time) catch e { panic("the file's time can be set: {e}") }
 }
 
-// Replays `a` alone and with its folder, and expects both to be refused as changed.
+fn replay_folder(meddler: Meddler) -> List<Report> {
+  with Disk = copy meddler { confinement.replay_folder(grants.fake_folder().readable) }
+}
+
+const changed = Report { name: "a", verdict: :failed(:changed) }
+
+// Replays `a` with its folder and then alone, and expects both to be refused as changed.
 fn expect_changed(text: Str, meddler: Meddler) {
-  folder = grants.fake_folder()
   Fs.write_file("a", text)
-  reports = with Disk = copy meddler { confinement.replay_folder(folder.readable) }
-  expect reports is [report] and report.partial is none
-  :failed(problem) = reports[0].verdict else panic("the file was replayed")
-  expect "{problem}" == "it changed while it was being read"
+  expect replay_folder(meddler) == [changed]
 
   Fs.write_file("a", text)
   with Disk = copy meddler {
-    expect confinement.replay_file(folder.readable, "a") fails problem
+    expect confinement.replay_file(grants.fake_folder().readable, "a") fails :changed
   }
 }
 
@@ -52,10 +54,7 @@ test "a file that's overwritten during its replay doesn't pass for a healthy bus
   (good, failed) = (good_send.repeat(100_000), failed_send.repeat(32))
   Fs.files["a"] = concat([good, failed])
   Fs.files["b"] = copy failed.bytes
-  reports = with Disk = Meddler { after_bytes: good.size / 2, contents: concat([failed, good]) } {
-    confinement.replay_folder(grants.fake_folder().readable)
-  }
-
+  reports = replay_folder(Meddler { after_bytes: good.size / 2, contents: concat([failed, good]) })
   expect reports[0].verdict is :failed(problem)
     and "{problem}" == "it changed while it was being read"
   expect reports[0].partial is none
@@ -100,7 +99,6 @@ test "a change is seen up to the very end of the read" {
 
 test "a new size is enough, and so is a new time, whether it's earlier or later" {
   (added, seconds, nanos) = each(("\n", 0, 0), ("", 0, 1), ("", 1, 0), ("", -1, 0))
-  folder = grants.fake_folder()
   Fs.write_file("a", failed_send)
   set_time(FileTime.from_seconds(1000))
   meddler = Meddler {
@@ -109,7 +107,44 @@ test "a new size is enough, and so is a new time, whether it's earlier or later"
     modified: FileTime.from_seconds(1000 + seconds, nanos),
   }
 
-  reports = with Disk = copy meddler { confinement.replay_folder(folder.readable) }
-  expect reports[0].verdict is :failed(problem)
-    and "{problem}" == "it changed while it was being read"
+  expect replay_folder(meddler) == [changed]
+}
+
+test "a file that's unchanged is replayed, by its name or a link, while another changes" {
+  Fs.write_file("a", good_send)
+  Fs.write_file("b", failed_send)
+  file_details.make_symlink("b", "latest")
+  folder = grants.fake_folder()
+  with Disk = (Meddler { after_bytes: 0, contents: copy padding.bytes }) {
+    expect confinement.replay_file(folder.readable, each("b", "latest"))
+      == confinement.replay_text(failed_send)
+  }
+}
+
+test "a handle that's limited to some names, or to a size, can still replay a file" {
+  Fs.write_file("a", failed_send)
+  folder = grants.fake_folder().restrict_to(["a"]).with_max_file_size(failed_send.size)
+  expect confinement.replay_file(folder.readable, "a") == confinement.replay_text(failed_send)
+}
+
+test "a file gets no timeline if the disk fails as it's looked at, before or after the read" {
+  Fs.write_file("a", each(failed_send, failed_send + "frake\n", failed_send + "frame"))
+  folder = grants.fake_folder()
+  if each(false, true) {
+    stat = folder.readable.stat("a") else panic("the file is there")
+    Fs.stat_path.answer_next(:ok(stat))
+  }
+
+  Fs.stat_path.answer_next(:failed(:other))
+  expect confinement.replay_folder(folder.readable) is [report]
+    and report.verdict is :failed(:unreadable(_))
+    and report.partial is none
+}
+
+test "a subfolder that's being recorded to gets no report" {
+  Fs.write_file("day1/a", failed_send)
+  folder = grants.fake_folder()
+  stat = folder.readable.stat("day1") else panic("the folder is there")
+  Fs.stat_path.answer_next(:ok(system.Stat { ..stat, modified: FileTime.from_seconds(1000) }))
+  expect confinement.replay_folder(folder.readable).is_empty()
 }
