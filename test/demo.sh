@@ -89,6 +89,20 @@ line 32: brake went bus-off
 not replayed: line 2: it has no line ending, so the trace may have been cut off
 END
 
+# A recorder lost power before a line ending, and then carried on in the same file.
+mkdir "$work/joined"
+{ cat "$work/quiet/b"; echo 'recessive 11'; } > "$work/joined/a"
+status=0
+"$work/demo" "$work/joined" > "$work/out" || status=$?
+test "$status" = 1
+diff - "$work/out" <<'END'
+== a
+not replayed: line 32: brakerecessive isn't a node's name, so two lines may have run together
+before line 32:
+line 16: brake error-active -> error-passive (tx 128, rx 0) on frame 120#0A from brake, with errors at brake
+at the end: brake is error-passive (tx 248, rx 0)
+END
+
 # A trace is refused if it's overwritten in place, which goes on here for as long as the demo runs.
 mkdir "$work/live"
 { yes 'frame brake 120#0A # no errors.' | head -n 3000000; cat "$work/cut/c"; } > "$work/live/a"
