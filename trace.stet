@@ -84,6 +84,12 @@ fn parse_words(words: [Str]) -> Event? fails Mistake {
     if result is some(event) { spells(words, event) } else { words.is_empty() }
   }
 
+  // The start of a stretch's line never ends up in the name of a node, in any part of a frame.
+  claim if succeeds and result is some(:frame(frame)) {
+    not ends_in_stretch(frame.sender)
+      and every name in frame.errors_at { not ends_in_stretch(name) }
+  }
+
   match try words.first() {
     "frame" => :frame(Frozen.of(parse_frame(words[1..])))
     "recessive" => :recessive(parse_count(words[1..]))
@@ -133,6 +139,10 @@ spec fn spells(words: [Str], event: Event) -> Bool {
     :dominant(bits) =>
       words.size == 2 and words[0] == "dominant" and words[1].bytes.parse_digits(10) == bits
   }
+}
+
+spec fn ends_in_stretch(name: Str) -> Bool {
+  name.ends_with("recessive") or name.ends_with("dominant")
 }
 
 spec fn lists_errors(words: [Str], names: Set<Text>) -> Bool {

@@ -125,6 +125,20 @@ test "wherever a good trace is cut, no part of a line counts as an event" (
   for size in 0..=trace.size { expect_cut_is_safe(trace, size) }
 }
 
+test "wherever an event's words are cut, a stretch that's written straight after them is refused" (
+  line: Line,
+  bits: Size,
+) {
+  if line is :comment | :blank { return }
+  words = written(line, :lf).trim_end()
+  for size in 1..=words.size {
+    for keyword in ["recessive", "dominant"] {
+      joined = concat([failed_send, words.bytes[..size], "{keyword} {bits}\n"])
+      expect replay(joined) fails :malformed(BadLine { line: 2, .. })
+    }
+  }
+}
+
 test "a cut is seen where one piece of a long file ends and the next begins" {
   // Each line has 1,024 bytes, and the blank one moves them all along by one.
   trace = each("", "\n") + "frame brake 1 errors brake #{"x".repeat(995)}\n".repeat(1025)
