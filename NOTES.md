@@ -28,6 +28,7 @@
 - If the trace has a bus-off node sending or seeing an error, its counters stay as they are, the other nodes count the frame as usual, and the timeline lists a conflict. The trace isn't refused.
 - No frame causes a recovery, so the timeline gives the line and the bit that completed the 128th run.
 - A trace doesn't declare its nodes, and capitals matter. So `frame brake 1 errors Brake` is a success for brake and a receive error at a new node.
+- A name with a character that isn't allowed is reported for that, even if it also ends with `recessive` or `dominant`.
 - Each printed change lists all of its frame's errors, so that each line can be read alone.
 - A file's line is refused if it's over 1 MiB, counting its line ending, unless the caller sets another limit.
 - Every node starts each trace error-active, with both counters at zero. Traces don't affect each other.

@@ -119,6 +119,8 @@ Two rules catch a recording that was cut off, or never began. They're for files,
 
 A cut that falls exactly at the end of a line can't be seen, so the lines before it pass for the whole trace.
 
+A recorder that loses power and then carries on in the same file can run two lines together. So in a file or a text, a line is bad if a node's name in it is, or ends with, `recessive` or `dominant`. Its mistake is `:run_together(name)`, which prints as `line 32: brakerecessive isn't a node's name, so two lines may have run together`. Capitals matter, and names such as `subframe`, `Dominant` and `dominant-2` are good. Other joins can still pass, such as `frame brake 1 errors brakeframe dash 2`, or a line that runs on from a comment.
+
 Files are read a line at a time. The work grows with lines times nodes, and the memory with changes, conflicts and outages. Ten million good frames among 32 nodes (400 MB) took 7 seconds and under 15 MB of memory, and 440,000 changes among 110 nodes took 56 MB. Printing those took 740 MB, since each change is printed with all of its frame's errors.
 
 ## What's proved
@@ -142,7 +144,7 @@ For reading traces and returning the answers, the proofs go this far:
 
 | Part | Proved | Only tested |
 |-|-|-|
-| Reading a line | If a line's words are accepted, its event has just the sender, content, set of errors or count that they spell. | Finding the words, dropping comments, the order of a frame's errors, and which lines are accepted or refused, and why |
+| Reading a line | If a line's words are accepted, its event has just the sender, content, set of errors or count that they spell. No node that it names ends with `recessive` or `dominant`. | Finding the words, dropping comments, the order of a frame's errors, and which other lines are accepted or refused, and why |
 | `replay_text` | Each line is replayed once, in order and under its own number. It fails exactly when a line is refused. The nodes that it returns are as the rules say after all of the events. | Which bad line its failure names, and the changes and conflicts that it returns |
 | `replay_file` | It reads only the file that was asked for, and at most once. It succeeds exactly when the read finished, no line was refused, an event was replayed, and the file could be looked at and wasn't seen to change. A line is only replayed after a check that it ends with a line feed. | That every line is looked at, under its own number. That a cut-off file or too long a line is noticed. That the nodes, changes and conflicts are what `replay_text` would give, and which problem it reports |
 | A file that changes | A file only gets a timeline, whole or partial, if the handle gave the same size and modification time before the read and after it. It's refused as changed exactly when two such looks differed, and then has no `partial`. | That a write changes what the handle gives, and that a file which gets no timeline anyway is looked at again |

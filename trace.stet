@@ -15,6 +15,7 @@ pub type Mistake =
   | unknown_event(Text)
   | incomplete
   | bad_name(Text)
+  | run_together(Text)  // a node's name that ends as a stretch's line begins
   | bad_count(Text)
   | unexpected(Text)
   | too_long(Size)  // the limit, in bytes
@@ -28,6 +29,8 @@ BadLine is Shown {
       :unknown_event(word) => "line {@line}: expected frame, recessive or dominant, not {word}"
       :incomplete => "line {@line}: it ends too soon"
       :bad_name(word) => "line {@line}: {word} isn't a name of ASCII letters, digits, _, - and ."
+      :run_together(word) =>
+        "line {@line}: {word} isn't a node's name, so two lines may have run together"
       :bad_count(word) => "line {@line}: {word} isn't a number of bits from 0 to 2^56"
       :unexpected(word) => "line {@line}: didn't expect {word}"
       :too_long(limit) => "line {@line}: it's longer than max_line_bytes, which is {limit}"
@@ -114,9 +117,11 @@ fn parse_errors(words: [Str]) -> Set<Text> fails Mistake {
   names
 }
 
-// Nodes aren't declared, so without this check "brake,dash" would pass for one new node.
+// Nodes aren't declared, so without these checks "brake,dash" would pass for one new node, and so
+// would "brakerecessive", where a line has lost its ending.
 fn parse_name(word: Str) -> Text fails Mistake {
   if not word.bytes.all(c => name_characters.has(c)) { fail :bad_name(word) }
+  if word.ends_with("recessive") or word.ends_with("dominant") { fail :run_together(word) }
   word
 }
 
