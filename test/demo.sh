@@ -89,6 +89,27 @@ line 32: brake went bus-off
 not replayed: line 2: it has no line ending, so the trace may have been cut off
 END
 
+# Runs the demo in the work folder, and expects this error, no other output and an exit code of 1.
+expect_error() {
+  message=$1
+  shift
+  status=0
+  (cd "$work" && ./demo "$@" > out 2> log) || status=$?
+  printf '%s\n' "$message" | diff - "$work/log"
+  test ! -s "$work/out"
+  test "$status" = 1
+}
+
+# A folder is refused if it's empty, or all that it has is hidden or in subfolders.
+mkdir "$work/runs"
+expect_error 'error: "runs": it has no traces directly in it' runs
+expect_error 'error: "runs": it has no traces directly in it' --outages runs
+mkdir "$work/runs/day1"
+cp "$work/cut/c" "$work/runs/day1/a"
+cp "$work/cut/c" "$work/runs/.a"
+expect_error 'error: "runs": it has no traces directly in it' runs
+expect_error 'error: "runs": it has no traces directly in it' --outages runs
+
 # A recorder lost power before a line ending, and then carried on in the same file.
 mkdir "$work/joined"
 { cat "$work/quiet/b"; echo 'recessive 11'; } > "$work/joined/a"
