@@ -13,6 +13,13 @@ data Options {
 Options is cli.Cli { folder as "FOLDER" }
 
 fn main() -> u8 {
+  // Given a folder, it exits with 0 exactly when it replayed a trace and refused none.
+  claim if not (cli.read<Options> failed _) {
+    (succeeds and result == 0) == any confinement.replay_folder returned reports {
+      not reports.is_empty() and every report in reports { report.verdict is :replayed(_) }
+    }
+  }
+
   options = cli.read<Options>("demo") catch e { return cli.report(e) }
   var status: u8 = 0
   for report in confinement.replay_folder(grants.readable(options.folder.path())) {
