@@ -18,6 +18,7 @@
 12. Nothing on a refused line, or after it, changes the timeline that I'm given for the lines before it.
 13. Giving those timelines changes no verdict. A file that replays gets just the same answer, and one that's refused is still refused, for the same problem.
 14. A file that's seen to change while it's being read never gets a timeline, whole or partial. One that stays unchanged is never refused as changed.
+15. Given a folder, the demo exits with 0 only if it replayed at least one trace and refused none.
 
 ## Other rules
 - A trace is in the package's own format, which README.md gives.

@@ -41,6 +41,8 @@ To try the demo, which prints the timelines or the outages of any folder:
     tmp/demo demo/traces
     tmp/demo --outages demo/traces
 
+It exits with 0 only if it replayed at least one trace and refused none, or was just asked for `--help`. If `replay_folder` gives an empty list, as when all of the traces are in subfolders, the demo prints `error: "runs": it has no traces directly in it` on standard error, and exits with 1.
+
 ## Before a refused line
 If a file in a folder was cut off, or has a line that's bad or too long, its verdict is `:failed`, and its report's `partial` has the `refused_line`'s number and the `timeline` of the lines before that one:
 
@@ -150,6 +152,7 @@ For reading traces and returning the answers, the proofs go this far:
 | A file that changes | A file only gets a timeline, whole or partial, if the handle gave the same size and modification time before the read and after it. It's refused as changed exactly when two such looks differed, and then has no `partial`. | That a write changes what the handle gives, and that a file which gets no timeline anyway is looked at again |
 | Before a refused line | Neither a refused line nor any later one is replayed. A refused file has a `partial` exactly when its problem names a line and an event was replayed. Its `refused_line` is the line that the problem names. | That its timeline is what `replay_text` would give for the earlier lines, and that a disk's failure is reported as one |
 | `replay_folder` | It fails only if the folder can't be listed. Every name in the listing gets a report, unless it's hidden or a folder. It reads files with the same function as `replay_file`. | That the list has each file's own verdict and `partial`, in order of name, and nothing else |
+| The demo | Given a folder, it exits with 0 exactly when `replay_folder` gave at least one report, and every one was replayed. | That it's the folder that you typed, and that the code is otherwise 1 |
 | Printing | Nothing | All of it |
 
 The tests include a comparison with a separate model that goes bit by bit and counts back through the trace for each outage, every short file against its text, traces that are cut at every byte, each kind of refused line where a long file's pieces meet, limits on memory, a disk that fails at each point of a long file, files that are overwritten as they're read, and a million frames in a real folder.

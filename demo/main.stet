@@ -1,5 +1,5 @@
 // Prints the timeline or the outages of each trace in a folder. It exits with 1 if any couldn't be
-// replayed.
+// replayed, or there were none.
 import cli
 import confinement
 import grants
@@ -21,8 +21,16 @@ fn main() -> u8 {
   }
 
   options = cli.read<Options>("demo") catch e { return cli.report(e) }
+  reports = confinement.replay_folder(grants.readable(options.folder.path()))
+  if reports.is_empty() {
+    Log.line("error: {quoted_line(options.folder.text())}: it has no traces directly in it")
+    return 1
+  }
+
   var status: u8 = 0
-  for report in confinement.replay_folder(grants.readable(options.folder.path())) {
+  for at, report in reports {
+    invariant (status == 0) == every done in reports[..at] { done.verdict is :replayed(_) }
+
     Console.line("== {report.name}")
     match report.verdict {
       :replayed(timeline) => print_replay(timeline, options)
