@@ -98,6 +98,22 @@ test "a bad line is reported by its number" {
   }
 }
 
+test "a frame with no content isn't a good send" {
+  text = each("frame brake errors", "frame brake errors brake", "frame brake errors errors brake")
+  _ = replay_text(text) catch bad {
+    expect "{bad}" == "line 1: didn't expect errors"
+    return
+  }
+
+  panic("the text was replayed")
+}
+
+test "only a frame's whole content is kept from being errors" {
+  replayed = replay_text(each("frame brake errors#1", "frame brake Errors"))
+  expect replayed.nodes.size == 1 and counters(replayed, "brake") == (0, 0)
+  expect counters(replay_text("frame errors 1 errors errors"), "errors") == (8, 0)
+}
+
 test "a text's lines can run together too" {
   (text, name) = each(
     ("frame recessive 11", "recessive"),
