@@ -138,6 +138,7 @@ spec fn spells(words: [Str], event: Event) -> Bool {
       and words[0] == "frame"
       and words[1] == frame.sender
       and words[2] == frame.content
+      and frame.content != "errors"
       and lists_errors(words[3..], frame.errors_at)
     :recessive(bits) =>
       words.size == 2 and words[0] == "recessive" and words[1].bytes.parse_digits(10) == bits

@@ -94,6 +94,19 @@ test "any frame reads back, with its errors in order" (
     and frame.errors_at.keys() == names
 }
 
+test "a frame with errors is refused if its content is left out, whatever follows" (
+  rest: List<Bool>,
+  blank: Blank,
+  ending: Ending,
+) {
+  var words: List<Text> = ["frame", "brake", "errors"]
+  for is_keyword in rest {
+    words.push(if is_keyword { "errors" } else { "dash" })
+  }
+
+  expect mistake_in(line_of(words, blank, ending)) == :unexpected("errors")
+}
+
 test "a name can have just the bytes that README.md lists" {
   allowed = "abcdefghijklmnopqrstuvwxyzABCDEFGHIJKLMNOPQRSTUVWXYZ0123456789_-."
   start = each("frame a", "frame brake 1 errors dash a")
