@@ -111,7 +111,7 @@ frame brake 120#0A errors brake dash  # a transmit error at brake, and a receive
 dominant 6                            # 6 dominant bits outside any frame
 ```
 
-A frame has its sender, one word of your choice for what was sent, and the nodes that had an error, if any. It's a success for every other node. Nodes needn't be declared, and their names are made of ASCII letters, digits, `_`, `-` and `.`. A count of bits can be 0 to 2^56.
+A frame has its sender, any one word but `errors` for what was sent, and the nodes that had an error, if any. It's a success for every other node. Nodes needn't be declared, and their names are made of ASCII letters, digits, `_`, `-` and `.`. A count of bits can be 0 to 2^56.
 
 Only `recessive` lines count toward recovery, so record the gaps between frames. Neighboring ones join up, 22 bits in a row are two runs, and a frame or a dominant bit loses the unfinished run. NOTES.md lists the other rules that the spec doesn't give.
 
@@ -146,7 +146,7 @@ For reading traces and returning the answers, the proofs go this far:
 
 | Part | Proved | Only tested |
 |-|-|-|
-| Reading a line | If a line's words are accepted, its event has just the sender, content, set of errors or count that they spell. No node that it names ends with `recessive` or `dominant`. | Finding the words, dropping comments, the order of a frame's errors, and which other lines are accepted or refused, and why |
+| Reading a line | If a line's words are accepted, its event has just the sender, content, set of errors or count that they spell. No node that it names ends with `recessive` or `dominant`, and its content isn't `errors`. | Finding the words, dropping comments, the order of a frame's errors, and which other lines are accepted or refused, and why |
 | `replay_text` | Each line is replayed once, in order and under its own number. It fails exactly when a line is refused. The nodes that it returns are as the rules say after all of the events. | Which bad line its failure names, and the changes and conflicts that it returns |
 | `replay_file` | It reads only the file that was asked for, and at most once. It succeeds exactly when the read finished, no line was refused, an event was replayed, and the file could be looked at and wasn't seen to change. A line is only replayed after a check that it ends with a line feed. | That every line is looked at, under its own number. That a cut-off file or too long a line is noticed. That the nodes, changes and conflicts are what `replay_text` would give, and which problem it reports |
 | A file that changes | A file only gets a timeline, whole or partial, if the handle gave the same size and modification time before the read and after it. It's refused as changed exactly when two such looks differed, and then has no `partial`. | That a write changes what the handle gives, and that a file which gets no timeline anyway is looked at again |

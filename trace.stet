@@ -103,7 +103,17 @@ fn parse_words(words: [Str]) -> Event? fails Mistake {
 
 fn parse_frame(words: [Str]) -> Frame fails Mistake {
   [sender, content, ..] = words else fail :incomplete
-  Frame { sender: parse_name(sender), content, errors_at: parse_errors(words[2..]) }
+  Frame {
+    sender: parse_name(sender),
+    content: parse_content(content),
+    errors_at: parse_errors(words[2..]),
+  }
+}
+
+// Without this check, a failed frame that had lost its content could pass for a good one.
+fn parse_content(word: Str) -> Text fails Mistake {
+  if word == "errors" { fail :unexpected(word) }
+  word
 }
 
 fn parse_errors(words: [Str]) -> Set<Text> fails Mistake {

@@ -37,7 +37,7 @@ test mistake_in {
   "frame brake"                     => :incomplete
   "frame brake 1 errors"            => :incomplete
   "frame brake 1 error dash"        => :unexpected("error")
-  "frame brake errors dash"         => :unexpected("dash")
+  "frame brake errors dash"         => :unexpected("errors")
   "frame brake: 1"                  => :bad_name("brake:")
   "frame brake 1 errors brake,dash" => :bad_name("brake,dash")
   "frame a,recessive 1"             => :bad_name("a,recessive")
