@@ -110,6 +110,11 @@ cp "$work/cut/c" "$work/runs/.a"
 expect_error 'error: "runs": it has no traces directly in it' runs
 expect_error 'error: "runs": it has no traces directly in it' --outages runs
 
+# A folder that can't be listed is named as it was typed.
+cp "$work/cut/c" "$work/runs/a"
+expect_error 'error: "nope": no such file or folder' nope
+expect_error "error: \"runs/a\": it isn't a folder" runs/a
+
 # A recorder lost power before a line ending, and then carried on in the same file.
 mkdir "$work/joined"
 { cat "$work/quiet/b"; echo 'recessive 11'; } > "$work/joined/a"
