@@ -115,6 +115,22 @@ cp "$work/cut/c" "$work/runs/a"
 expect_error 'error: "nope": no such file or folder' nope
 expect_error "error: \"runs/a\": it isn't a folder" runs/a
 
+# That's so however it's spelled, and whatever is wrong with it.
+ln -s loop "$work/loop"
+for start in '' ./ runs/../ "$work/"; do
+  for end in '' / '/day 2'; do
+    while IFS=: read -r name reason; do
+      expect_error "error: \"$start$name$end\": $reason" --outages "$start$name$end"
+    done <<'END'
+größe:no such file or folder
+odd/missing:no such file or folder
+runs/a:it isn't a folder
+odd/pipe:it isn't a folder
+loop:the path or the operation is invalid
+END
+  done
+done
+
 # A recorder lost power before a line ending, and then carried on in the same file.
 mkdir "$work/joined"
 { cat "$work/quiet/b"; echo 'recessive 11'; } > "$work/joined/a"
