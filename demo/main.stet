@@ -3,6 +3,7 @@
 import cli
 import confinement
 import grants
+import io
 
 // Shows why the nodes in a folder of bus traces went quiet.
 data Options {
@@ -21,7 +22,11 @@ fn main() -> u8 {
   }
 
   options = cli.read<Options>("demo") catch e { return cli.report(e) }
-  reports = confinement.replay_folder(grants.readable(options.folder.path()))
+  reports = confinement.replay_folder(grants.readable(options.folder.path())) catch error {
+    // The handle doesn't tell the package where it is, so the error only has "." for it.
+    fail io.Error { ..error, path: options.folder.text() }
+  }
+
   if reports.is_empty() {
     Log.line("error: {quoted_line(options.folder.text())}: it has no traces directly in it")
     return 1
