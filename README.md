@@ -41,7 +41,7 @@ To try the demo, which prints the timelines or the outages of any folder:
     tmp/demo demo/traces
     tmp/demo --outages demo/traces
 
-It exits with 0 only if it replayed at least one trace and refused none, or was just asked for `--help`. If `replay_folder` gives an empty list, as when all of the traces are in subfolders, the demo prints `error: "runs": it has no traces directly in it` on standard error, and exits with 1. It does the same for a folder that it can't list, which it names as you typed it: `error: "nope": no such file or folder`.
+It exits with 0 only if it replayed at least one trace and refused none, or was just asked for `--help`. If `replay_folder` gives an empty list, as when all of the traces are in subfolders, the demo prints `error: "runs": it has no traces directly in it` on standard error, and exits with 1. It also exits with 1 for a folder that it can't list, and names it as you typed it, as in `error: "nope": no such file or folder`.
 
 ## Before a refused line
 If a file in a folder was cut off, or has a line that's bad or too long, its verdict is `:failed`, and its report's `partial` has the `refused_line`'s number and the `timeline` of the lines before that one:
