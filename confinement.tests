@@ -45,6 +45,21 @@ test "a listener goes passive, and one good frame makes it active again" {
   expect counters(replayed, "dash") == (0, 127) and counters(replayed, "engine") == (0, 0)
 }
 
+test "a node stays passive until both of its counters are down to 127" {
+  replayed = replay_text(
+    "frame engine 1 errors brake\n".repeat(128)
+      + "frame brake 120#0A errors brake\n".repeat(16)
+      + "frame engine 1\nframe brake 120#0A\n"
+  )
+
+  expect replayed.changes.size == 2
+  expect "{replayed}".lines()[..2] == [
+    "line 128: brake error-active -> error-passive (tx 0, rx 128) on frame 1 from engine, "
+      + "with errors at brake",
+    "line 146: brake error-passive -> error-active (tx 127, rx 127) on frame 120#0A from brake",
+  ]
+}
+
 test "receive errors never take a node off the bus" {
   replayed = replay_text("frame engine 1 errors dash\n".repeat(1000))
   expect steps(replayed) == ["128 dash error-passive"] and counters(replayed, "dash") == (0, 1000)
@@ -91,6 +106,24 @@ test "every node in a long list of errors is counted" {
   expect replayed.nodes.size == 1001 and names.all(name => counters(replayed, name) == (0, 1))
 }
 
+test "a name with other capitals is another node" {
+  replayed = replay_text("frame brake 120#0A errors brake\nframe brake 120#0A errors Brake\n")
+  expect replayed.nodes.keys() == ["brake", "Brake"]
+  expect counters(replayed, "brake") == (7, 0) and counters(replayed, "Brake") == (0, 1)
+}
+
+test "a space before a frame's # makes a comment of its errors" {
+  replayed = replay_text("frame brake 120#0A errors brake\nframe brake 120 #0A errors brake\n")
+  expect replayed.nodes.keys() == ["brake"] and counters(replayed, "brake") == (7, 0)
+}
+
+test "a count of bits may have leading zeros, but no sign" {
+  brake = replay_text(silence("brake") + "recessive 001407\n").nodes["brake"]
+  expect brake.state() == :bus_off and brake.recessive_runs == 127 and brake.bits_to_recover() == 1
+  expect replay_text("recessive +11\n") fails BadLine(bad)
+    and "{bad}" == `line 1: "+11" isn't a number of bits from 0 to 2^56`
+}
+
 test "a bad line is reported by its number" {
   expect replay_text("frame a 1\n\nframe a\nnonsense") fails BadLine {
     line: 3,
@@ -134,6 +167,14 @@ test "a bus-off node that takes part in a frame is a conflict, and its counters 
   replayed = replay_text(silence("brake") + frames)
   expect replayed.conflicts == [33, 35].map(line => Conflict { line, node: "brake" })
   expect counters(replayed, "brake") == (256, 0) and counters(replayed, "dash") == (0, 1)
+}
+
+test "a frame's conflicts are in the order that its line names them" {
+  text = silence("brake") + silence("dash") + silence("door")
+  replayed = replay_text(text + "frame door 2 errors dash brake door\n")
+  expect replayed.conflicts == ["door", "dash", "brake"].map(node => Conflict { line: 97, node })
+  expect replayed.outages.map(outage => (outage.node, outage.away.frames, outage.away.conflicts))
+    == [("brake", 65, 1), ("dash", 33, 1), ("door", 1, 1)]
 }
 
 test "neither the frame that silences a node nor one after its recovery is a conflict" {

@@ -42,9 +42,39 @@ expect_error() {
 failed_send='frame brake 120#0A errors brake'
 failed_sends() { yes "$failed_send" | head -n "$1"; }
 
+help_and_wrong_arguments() {
+  run_demo 0 --help
+  test "$(head -n 1 "$out")" = 'usage: demo [options] FOLDER'
+  expect_output 2 < /dev/null
+  expect_output 2 --outage "$project/demo/traces" < /dev/null
+}
+
 samples() {
   expect_output 0 "$project/demo/traces" < "$project/test/samples.expected"
   expect_output 0 --outages "$project/demo/traces" < "$project/test/outages.expected"
+}
+
+# Names go by their bytes, so capitals come first and 10 comes before 2.
+order_of_names() {
+  for name in run2 run10 a B; do echo 'recessive 0' > "$name"; done
+  expect_output 0 . <<'END'
+== B
+== a
+== run10
+== run2
+END
+}
+
+# A link to a trace is replayed, and one to a subfolder is left out as the subfolder is.
+links_within_the_folder() {
+  mkdir day1
+  failed_sends 1 > day1/a
+  ln -s day1/a latest
+  ln -s day1 today
+  expect_output 0 . <<'END'
+== latest
+at the end: brake is error-active (tx 8, rx 0)
+END
 }
 
 # A pipe mustn't stall the replay, and a link mustn't lead out of the folder.
@@ -217,7 +247,10 @@ a_million_frames() {
 }
 
 for scenario in \
+  help_and_wrong_arguments \
   samples \
+  order_of_names \
+  links_within_the_folder \
   odd_files \
   cut_off_and_empty_files \
   no_outages \

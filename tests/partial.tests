@@ -60,6 +60,13 @@ test "the good names on a bad line aren't nodes" {
   expect (nodes["brake"].transmit_errors, nodes["brake"].receive_errors) == (8, 0)
 }
 
+test "a mark that changes the direction of text is refused, even in a comment" {
+  report = report_on(failed_send + "recessive 11 # \u{202e}\n")
+  expect report.verdict is :failed(problem)
+    and "{problem}" == "line 2: it has a control character, or isn't UTF-8"
+  expect timeline_before(2, report).nodes["brake"].transmit_errors == 8
+}
+
 test "a failed send that ran into the next line doesn't pass for a good one" {
   report = report_on(failed_send.repeat(31) + "frame brake 120#0A errors brakerecessive 11\n")
   expect report.verdict is :failed(problem)
