@@ -113,13 +113,13 @@ fn report_on(folder: grants.Readable, name: Str, max_line_bytes: Size) -> Report
   }
 
   if name.starts_with(".") { return none }
-  replayed = read_trace(folder, name, max_line_bytes) catch refusal {
+  whole = read_trace(folder, name, max_line_bytes) catch refusal {
     Refusal { problem, partial } = take refusal
     if problem is :unreadable(error) and error.reason == :is_folder { return none }
     return Report { name, verdict: :failed(problem), partial }
   }
 
-  Report { name, verdict: :replayed(replayed) }
+  Report { name, verdict: :replayed(whole) }
 }
 
 // Replays one file in the folder or below it. It's read in pieces, so it needn't fit in memory.
@@ -198,8 +198,8 @@ fn read_trace(folder: grants.Readable, name: Str, max_line_bytes: Size) -> Timel
   }
 
   stamp = stamp_of(folder, name)
-  var replayed = Replay(), events = 0
-  replay_lines(edit replayed, edit events, folder, name, max_line_bytes) catch e {
+  var replay = Replay()
+  read_into(edit replay, folder, name, max_line_bytes) catch e {
     // A change can look like a bad line, or a read that failed. But what couldn't be opened wasn't
     // being read, and a subfolder that's being recorded to is still no trace.
     if e is not io.Error { reason: :is_folder | :not_file | :denied, .. } {
@@ -217,13 +217,13 @@ fn read_trace(folder: grants.Readable, name: Str, max_line_bytes: Size) -> Timel
     }
 
     // A timeline of no events would pass for a bus that had no trouble.
-    if events == 0 { fail Refusal { problem } }
-    fail Refusal { problem, partial: Partial { refused_line, timeline: replayed.finish() } }
+    if not replay.has_events { fail Refusal { problem } }
+    fail Refusal { problem, partial: Partial { refused_line, timeline: replay.finish() } }
   }
 
   check_unchanged(folder, name, stamp)
-  if events == 0 { fail Refusal { problem: :no_events } }
-  replayed.finish()
+  if not replay.has_events { fail Refusal { problem: :no_events } }
+  replay.finish()
 }
 
 type Stamp { size: Int, modified: FileTime }
@@ -262,41 +262,29 @@ spec fn refused_line_of(problem: Problem) -> Size? {
   }
 }
 
-// Counts the events, even if it then fails. The timeline can't say how many there were, since an
-// idle bus leaves no mark on it.
-fn replay_lines(
-  edit replayed: Replay,
-  edit events: Int,
-  folder: grants.Readable,
-  name: Str,
-  max_line_bytes: Size,
-) {
-  claim events == old events + Replay.record.calls.size
-
+// Reads a file into a replay, which keeps the earlier lines if one is refused.
+fn read_into(edit replay: Replay, folder: grants.Readable, name: Str, max_line_bytes: Size) {
   var lines = streams.LineReader.new_fail_fast(max_line_bytes), pending = List<u8>()
   folder.read_with(name, chunk => {
     pending.extend(chunk)
-    replay_pending(edit replayed, edit events, edit lines, edit pending, ended: false)
+    replay_pending(edit replay, edit lines, edit pending, ended: false)
   })
 
-  replay_pending(edit replayed, edit events, edit lines, edit pending, ended: true)
+  replay_pending(edit replay, edit lines, edit pending, ended: true)
 }
 
-// Replays the whole lines that have been read so far, and counts their events.
+// Replays the whole lines that have been read so far.
 fn replay_pending(
-  edit replayed: Replay,
-  edit events: Int,
+  edit replay: Replay,
   edit lines: streams.LineReader,
   edit pending: List<u8>,
   ended: Bool,
 ) {
-  claim events == old events + Replay.record.calls.size
   claim fails == (replay_line failed _ or next_line failed _)
+  claim replay.has_events == ((old replay).has_events or Replay.record called)
 
   while next_line(edit lines, edit pending, ended) {
-    invariant events == old events + Replay.record.calls.size
-
-    if replay_line(edit replayed, lines.line(), lines.number) { events += 1 }
+    replay_line(edit replay, lines.line(), lines.number)
   }
 }
 
@@ -330,19 +318,19 @@ pub fn replay_text(text: Str) -> Timeline fails BadLine uses nothing {
   claim if succeeds { result.is_replay_of(events_in(lines)) }
   claim if succeeds { explains_outages(result) }
 
-  var replayed = Replay()
+  var replay = Replay()
   for index, line in text.lines() {
     // The timeline so far is the replay of the lines so far.
-    invariant replayed.timeline.is_replay_of(events_in(lines[..index]))
+    invariant replay.timeline.is_replay_of(events_in(lines[..index]))
 
-    _ = replay_line(edit replayed, line, index + 1)
+    replay_line(edit replay, line, index + 1)
   }
 
-  replayed.finish()
+  replay.finish()
 }
 
-// Returns whether the line had an event.
-fn replay_line(edit replayed: Replay, bytes: [u8], line: Size) -> Bool fails BadLine {
+// Replays the event on a line, if it has one.
+fn replay_line(edit replay: Replay, bytes: [u8], line: Size) fails BadLine {
   claim before trace.parse_line(parsed, number) { parsed == bytes and number == line }
   claim before Replay.record(_, number, event) {
     number == line and last trace.parse_line returned some(parsed) and identical(parsed, event)
@@ -350,18 +338,15 @@ fn replay_line(edit replayed: Replay, bytes: [u8], line: Size) -> Bool fails Bad
 
   claim trace.parse_line.calls.size == 1
   claim fails == (trace.parse_line failed _)
-  claim if fails { identical(replayed, old replayed) }
+  claim if fails { identical(replay, old replay) }
   claim Replay.record.calls.size == Int(trace.parse_line returned some(_))
-  claim if succeeds { Replay.record.calls.size == Int(result) }
   claim every past: List<trace.Event> {
-    if succeeds and (old replayed).timeline.is_replay_of(past) {
-      replayed.timeline.is_replay_of(past + event_on(bytes, line))
+    if succeeds and (old replay).timeline.is_replay_of(past) {
+      replay.timeline.is_replay_of(past + event_on(bytes, line))
     }
   }
 
-  event = trace.parse_line(bytes, line) else return false
-  replayed.record(line, event)
-  true
+  if trace.parse_line(bytes, line) is some(event) { replay.record(line, event) }
 }
 
 spec fn event_on(bytes: [u8], line: Size) -> [trace.Event] {

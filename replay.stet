@@ -10,18 +10,20 @@ part proofs/replay
 // What's only needed along the way stays out of the timeline, since callers keep and compare those.
 internal type Replay {
   internal readonly timeline: Timeline,
+  internal readonly has_events: Bool = false,  // the timeline can't say, as idle bits leave no mark
   climbs: Climbs,
   log: OutageLog,
-  events: ProofOnly<List<Event>> = proof_only([]),
+  history: ProofOnly<List<Event>> = proof_only([]),
 }
-  claim @timeline.is_replay_of(@events)
+  claim @timeline.is_replay_of(@history)
+  claim @has_events == (@history.size > 0)
   claim absences_of(@log.outages) == absences_in(@timeline.changes)
   claim every name: Text {
     is_in_step(@log, @climbs, name, known_or_new(@timeline.nodes, name))
   }
 
 internal fn Replay.new() -> Replay {
-  claim result.timeline.is_replay_of([])
+  claim result.timeline.is_replay_of([]) and not result.has_events
 
   Replay { timeline: Timeline(), climbs: Climbs(), log: OutageLog() }
 }
@@ -34,11 +36,14 @@ internal fn Replay.record(edit self, line: Size, event: Event) {
     if (old @timeline).is_replay_of(past) { @timeline.is_replay_of(past + [event]) }
   }
 
+  claim @has_events
+
   earlier_changes = @timeline.changes.size
   earlier_conflicts = @timeline.conflicts.size
   @timeline.record(line, event)
-  @events = proof_only(@events + [event])
-  proof counters_move(old @timeline, @timeline, old @events, event)
+  @has_events = true
+  @history = proof_only(@history + [event])
+  proof counters_move(old @timeline, @timeline, old @history, event)
 
   // This comes before the changes, since the frame that silences a node is part of its climb, and
   // not of its time away.
