@@ -3,7 +3,7 @@ import ./climb { Climbs }
 import ./node { Node }
 import ./outage { Absence, OutageLog, absences_of, after_recovery }
 import ./timeline { Change, Conflict, Timeline, known_or_new }
-import ./trace { Event }
+import ./trace { BadLine, Event }
 
 part proofs/replay
 
@@ -69,6 +69,26 @@ internal fn Replay.finish(take self) -> Timeline {
     and identical(result.nodes, old @timeline.nodes)
 
   @timeline.with_outages(@log.into_outages())
+}
+
+// Replays the event on a line, if it has one.
+internal fn replay_line(edit replay: Replay, bytes: [u8], line: Size) fails BadLine {
+  claim before trace.parse_line(parsed, number) { parsed == bytes and number == line }
+  claim before Replay.record(_, number, event) {
+    number == line and last trace.parse_line returned some(parsed) and identical(parsed, event)
+  }
+
+  claim trace.parse_line.calls.size == 1
+  claim fails == (trace.parse_line failed _)
+  claim if fails { identical(replay, old replay) }
+  claim Replay.record.calls.size == Int(trace.parse_line returned some(_))
+  claim every past: List<Event> {
+    if succeeds and (old replay).timeline.is_replay_of(past) {
+      replay.timeline.is_replay_of(past + event_on(bytes, line))
+    }
+  }
+
+  if trace.parse_line(bytes, line) is some(event) { replay.record(line, event) }
 }
 
 // Counts a frame toward its sender's climb, and toward the time away of each node that's bus-off.
@@ -168,4 +188,16 @@ spec fn absences_in(changes: [Change]) -> [Absence] {
 spec fn is_in_step(log: OutageLog, climbs: Climbs, name: Str, node: Node) -> Bool {
   log.is_away(name) == node.is_bus_off()
     and climbs.counter(name) == if node.is_bus_off() { 0 } else { node.transmit_errors }
+}
+
+spec fn event_on(bytes: [u8], line: Size) -> [Event] {
+  if trace.parse_line(bytes, line) returns some(event) { [event] } else { [] }
+}
+
+internal spec fn events_in(lines: [Str]) -> [Event] {
+  claim result.size <= lines.size
+
+  last = lines.last() else return []
+  number = Size.of(lines.size) else return []
+  events_in(lines[..lines.size - 1]) + event_on(last, number)
 }
