@@ -148,3 +148,16 @@ test "a subfolder that's being recorded to gets no report" {
   Fs.stat_path.answer_next(:ok(system.Stat { ..stat, modified: FileTime.from_seconds(1000) }))
   expect confinement.replay_folder(folder.readable).is_empty()
 }
+
+test "a file that's removed after the first look has changed, but one that's denied hasn't" {
+  Fs.write_file("a", failed_send)
+  folder = grants.fake_folder()
+  stat = folder.readable.stat("a") else panic("the file is there")
+  Fs.stat_path.answer_next(:ok(stat))
+  expect confinement.replay_file(folder.readable, "gone") fails :changed
+
+  Fs.denied.push("a")
+  Fs.stat_path.answer_next(:ok(system.Stat { ..stat, size: stat.size + 1 }))
+  expect confinement.replay_file(folder.readable, "a") fails :unreadable(error)
+    and error.reason == :denied
+}
