@@ -1,3 +1,5 @@
+import ./tests/helpers { failed_send }
+
 // Lines that take a node from zero to bus-off.
 fn silence(name: Str) -> Text { "frame {name} 1 errors {name}\n".repeat(32) }
 
@@ -48,7 +50,7 @@ test "a listener goes passive, and one good frame makes it active again" {
 test "a node stays passive until both of its counters are down to 127" {
   replayed = replay_text(
     "frame engine 1 errors brake\n".repeat(128)
-      + "frame brake 120#0A errors brake\n".repeat(16)
+      + failed_send.repeat(16)
       + "frame engine 1\nframe brake 120#0A\n"
   )
 
@@ -107,13 +109,13 @@ test "every node in a long list of errors is counted" {
 }
 
 test "a name with other capitals is another node" {
-  replayed = replay_text("frame brake 120#0A errors brake\nframe brake 120#0A errors Brake\n")
+  replayed = replay_text(failed_send + "frame brake 120#0A errors Brake\n")
   expect replayed.nodes.keys() == ["brake", "Brake"]
   expect counters(replayed, "brake") == (7, 0) and counters(replayed, "Brake") == (0, 1)
 }
 
 test "a space before a frame's # makes a comment of its errors" {
-  replayed = replay_text("frame brake 120#0A errors brake\nframe brake 120 #0A errors brake\n")
+  replayed = replay_text(failed_send + "frame brake 120 #0A errors brake\n")
   expect replayed.nodes.keys() == ["brake"] and counters(replayed, "brake") == (7, 0)
 }
 

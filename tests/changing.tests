@@ -3,11 +3,15 @@ import confinement { Report }
 import file_details
 import grants
 import system { FakeDisk, FileTime, OpenFile }
+import ./helpers { failed_send, file_timeline, folder_reports, replayed_report, timeline_for }
 
 with Fs, Disk, FileInfo, FileControl = FakeDisk.new()
 
-const failed_send = "frame brake 120#0A errors brake\n"
-const good_send = "frame brake 120#0A # no errors.\n"
+// The comment makes this as long as a failed send. So one can be written over the other without
+// changing the file's size, and a mixture of the two has only good lines.
+const padded_send = "frame brake 120#0A # no errors.\n"
+
+expect padded_send.size == failed_send.size
 
 // Another program, which writes over the file `a` in place once this many bytes have been read.
 // It then gives the file this modification time, if there is one.
@@ -33,8 +37,8 @@ fn set_time(time: FileTime) {
   file_details.set_times("a", time, time) catch e { panic("the file's time can be set: {e}") }
 }
 
-fn replay_folder(meddler: Meddler) -> List<Report> {
-  with Disk = copy meddler { confinement.replay_folder(grants.fake_folder().readable) }
+fn reports_despite(meddler: Meddler) -> List<Report> {
+  with Disk = copy meddler { folder_reports() }
 }
 
 const changed = Report { name: "a", verdict: :failed(:changed) }
@@ -42,37 +46,34 @@ const changed = Report { name: "a", verdict: :failed(:changed) }
 // Replays `a` with its folder and then alone, and expects both to be refused as changed.
 fn expect_changed(text: Str, meddler: Meddler) {
   Fs.write_file("a", text)
-  expect replay_folder(meddler) == [changed]
+  expect reports_despite(meddler) == [changed]
 
   Fs.write_file("a", text)
-  with Disk = copy meddler {
-    expect confinement.replay_file(grants.fake_folder().readable, "a") fails :changed
-  }
+  with Disk = copy meddler { expect file_timeline("a") fails :changed }
 }
 
 test "a file that's overwritten during its replay doesn't pass for a healthy bus" {
-  (good, failed) = (good_send.repeat(100_000), failed_send.repeat(32))
-  Fs.files["a"] = concat([good, failed])
-  Fs.files["b"] = copy failed.bytes
-  reports = replay_folder(Meddler { after_bytes: good.size / 2, contents: concat([failed, good]) })
+  (good, failed) = (padded_send.repeat(100_000), failed_send.repeat(32))
+  Fs.write_file("a", concat([good, failed]))
+  Fs.write_file("b", failed)
+  reports =
+    reports_despite(Meddler { after_bytes: good.size / 2, contents: concat([failed, good]) })
   expect reports[0].verdict is :failed(problem)
     and "{problem}" == "it changed while it was being read"
   expect reports[0].partial is none
-  expect reports[1..] == [Report { name: "b", verdict: :replayed(confinement.replay_text(failed)) }]
+  expect reports[1..] == [replayed_report("b", failed)]
 }
 
 test "a file that's added to, cut down or spoiled when half of it has been read is refused" {
   set_time_limit(120s)
-  text = good_send.repeat(100_000)
-  spoiled = good_send.repeat(89_999) + "frake" + text[good_send.size * 89_999 + 5..]
-  contents = each(text + failed_send, good_send.repeat(10), spoiled)
+  text = padded_send.repeat(100_000)
+  spoiled = padded_send.repeat(89_999) + "frake" + text[padded_send.size * 89_999 + 5..]
+  contents = each(text + failed_send, padded_send.repeat(10), spoiled)
   expect_changed(text, Meddler { after_bytes: text.size / 2, contents: copy contents.bytes })
 }
 
 test "the same file replays if it's left untouched" {
-  Fs.write_file("a", good_send.repeat(100_000))
-  timeline = confinement.replay_file(grants.fake_folder().readable, "a")
-  expect timeline.nodes["brake"].transmit_errors == 0
+  expect timeline_for(padded_send.repeat(100_000)).nodes["brake"].transmit_errors == 0
 }
 
 // Each of these fills more than one of the pieces that a file is read in.
@@ -81,9 +82,9 @@ const padding = "# {"x".repeat(997)}\n".repeat(70)
 // A file for each answer that one can get. No two have the same size.
 const recordings: List<Text> = [
   failed_send + padding + failed_send,
-  good_send + padding + "frame brake",
-  good_send + padding + "frake\n" + padding,
-  good_send + padding + "x".repeat(confinement.default_max_line_bytes + 1),
+  padded_send + padding + "frame brake",
+  padded_send + padding + "frake\n" + padding,
+  padded_send + padding + "x".repeat(confinement.default_max_line_bytes + 1),
   padding,
 ]
 
@@ -107,11 +108,11 @@ test "a new size is enough, and so is a new time, whether it's earlier or later"
     modified: FileTime.from_seconds(1000 + seconds, nanos),
   }
 
-  expect replay_folder(meddler) == [changed]
+  expect reports_despite(meddler) == [changed]
 }
 
 test "a file that's unchanged is replayed, by its name or a link, while another changes" {
-  Fs.write_file("a", good_send)
+  Fs.write_file("a", padded_send)
   Fs.write_file("b", failed_send)
   file_details.make_symlink("b", "latest")
   folder = grants.fake_folder()

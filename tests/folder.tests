@@ -1,90 +1,78 @@
-import confinement { BadLine, Partial, Report, Timeline, Verdict }
-import grants
+import confinement { BadLine, Partial, Report, Verdict }
 import io
 import system { FakeDisk }
+import ./helpers { failed_send, file_timeline, folder_reports, replayed_report }
 
 with Fs, Disk, FileInfo, FileControl = FakeDisk.new()
 
-const failed_send = "frame brake 1 errors brake\n"
-
-fn put(name: Str, contents: [u8]) { Fs.files[name] = copy contents }
-
-fn replay_folder() -> List<Report> { confinement.replay_folder(grants.fake_folder().readable) }
-
-fn replay_file(name: Str) -> Timeline {
-  confinement.replay_file(grants.fake_folder().readable, name)
-}
-
-fn replayed(name: Str, text: Str) -> Report {
-  Report { name, verdict: :replayed(confinement.replay_text(text)) }
-}
-
-test "an empty folder has no reports" { expect replay_folder().is_empty() }
+test "an empty folder has no reports" { expect folder_reports().is_empty() }
 
 test "traces are replayed in order of name, each from a fresh start" {
-  put("b.trace", failed_send.repeat(16))
-  put("a.txt", failed_send.repeat(31))
-  expect replay_folder()
-    == [replayed("a.txt", failed_send.repeat(31)), replayed("b.trace", failed_send.repeat(16))]
+  Fs.write_file("b.trace", failed_send.repeat(16))
+  Fs.write_file("a.txt", failed_send.repeat(31))
+  expect folder_reports() == [
+    replayed_report("a.txt", failed_send.repeat(31)),
+    replayed_report("b.trace", failed_send.repeat(16)),
+  ]
 }
 
 test "hidden files and subfolders are left out, but can be asked for by name" {
   name = each(".draft", "old/a.trace")
-  put(name, failed_send)
-  expect replay_folder().is_empty()
-  expect replay_file(name).nodes.has("brake")
+  Fs.write_file(name, failed_send)
+  expect folder_reports().is_empty()
+  expect file_timeline(name).nodes.has("brake")
 }
 
 test "a bad trace is reported, and doesn't hide the others" {
-  put("a", concat([failed_send, [0xff], "\n"]))
-  put("b", failed_send)
-  put("c", failed_send)
+  Fs.write_file("a", concat([failed_send, [0xff], "\n"]))
+  Fs.write_file("b", failed_send)
+  Fs.write_file("c", failed_send)
   Fs.denied.push("b")
-  reports = replay_folder()
+  reports = folder_reports()
   expect reports.size == 3
   expect reports[0].verdict == :failed(:malformed(BadLine { line: 2, mistake: :not_text }))
   expect reports[1].verdict is :failed(:unreadable(error)) and error.reason == :denied
-  expect reports[2] == replayed("c", failed_send)
+  expect reports[2] == replayed_report("c", failed_send)
 }
 
 test "a name can't lead out of the folder" {
   name = each("../a.trace", "/etc/passwd")
-  expect replay_file(name) fails :unreadable(io.Error { reason: :invalid, .. })
+  expect file_timeline(name) fails :unreadable(io.Error { reason: :invalid, .. })
 }
 
 test "a missing file isn't an empty trace" {
-  expect replay_file("a") fails :unreadable(io.Error { reason: :missing, .. })
+  expect file_timeline("a") fails :unreadable(io.Error { reason: :missing, .. })
 }
 
 test "a file of many pieces replays as its text does, if its last line is whole" {
   cycle = failed_send.repeat(32) + "# größer {"x".repeat(9000)}\r\nrecessive 1408\r\n"
   text = "\u{feff}" + cycle.repeat(120) + "frame dash 2 errors dash"
-  put("long", text)
-  expect replay_file("long") fails :cut_off(4081)
+  Fs.write_file("long", text)
+  expect file_timeline("long") fails :cut_off(4081)
 
-  put("long", text + "\n")
-  expect replay_file("long") == confinement.replay_text(text)
-  expect replay_file("long").changes.size == 360 and replay_file("long").nodes.has("dash")
+  Fs.write_file("long", text + "\n")
+  expect file_timeline("long") == confinement.replay_text(text)
+  expect file_timeline("long").changes.size == 360 and file_timeline("long").nodes.has("dash")
 }
 
 test "a failing disk never makes part of a trace pass for all of it" {
   text = failed_send.repeat(32)
-  put("a", text)
+  Fs.write_file("a", text)
   simulate(() => {
-    reports = replay_folder() catch _ { return }
+    reports = folder_reports() catch _ { return }
     expect reports.map(report => report.name) == ["a"]
-    expect reports[0] == replayed("a", text) or reports[0].verdict is :failed(:unreadable(_))
+    expect reports[0] == replayed_report("a", text) or reports[0].verdict is :failed(:unreadable(_))
   })
 }
 
 test "a disk that fails anywhere in a long trace is reported" {
   text = "frame dash 1 # {"x".repeat(9000)}\n".repeat(120) + failed_send.repeat(32)
-  put("a", text)
+  Fs.write_file("a", text)
 
   // Each call fails in its turn, until the replay ends before it gets to the one that would.
   for good_calls in 0..1000 {
     Fs.failing_calls = [good_calls]
-    whole = replay_file("a") catch problem {
+    whole = file_timeline("a") catch problem {
       expect problem is :unreadable(_)
       continue
     }
@@ -101,43 +89,42 @@ test "a disk that fails anywhere in a long trace is reported" {
 
 test "every file of a large folder gets its own report" {
   names = List.filled_by(300, i => i.zero_pad(3))
-  for name in names { put(name, "frame ecu{name} 1\n") }
-  expect replay_folder() == names.map(name => replayed(name, "frame ecu{name} 1"))
+  for name in names { Fs.write_file(name, "frame ecu{name} 1\n") }
+  expect folder_reports() == names.map(name => replayed_report(name, "frame ecu{name} 1"))
 }
 
 test "a bad line far into a file is reported by its number, and so is an unfinished one" {
   text = "recessive 11\n".repeat(100_000) + "frame brake 1 errors"
-  put("a", text)
-  expect replay_file("a") fails :cut_off(100_001)
+  Fs.write_file("a", text)
+  expect file_timeline("a") fails :cut_off(100_001)
 
-  put("a", text + "\n")
-  expect replay_file("a") fails :malformed(BadLine { line: 100_001, mistake: :incomplete })
+  Fs.write_file("a", text + "\n")
+  expect file_timeline("a") fails :malformed(BadLine { line: 100_001, mistake: :incomplete })
 }
 
 test "a line can be as long as the caller allows, counting its line ending, and no longer" {
   last = "frame brake 1 #{"x".repeat(each(50, 200_000, 3 << 20))}" + each("", "\n", "\r\n")
-  put("a", failed_send + last)
-  folder = grants.fake_folder()
+  Fs.write_file("a", failed_send + last)
   partial = Partial { refused_line: 2, timeline: confinement.replay_text(failed_send) }
   cut_off = Report { name: "a", verdict: :failed(:cut_off(2)), partial }
-  expect confinement.replay_folder(folder.readable, last.size)
-    == [if last.ends_with("\n") { replayed("a", failed_send + last) } else { cut_off }]
+  expect folder_reports(last.size)
+    == [if last.ends_with("\n") { replayed_report("a", failed_send + last) } else { cut_off }]
   bad = BadLine { line: 2, mistake: :too_long(last.size - 1) }
-  expect confinement.replay_folder(folder.readable, last.size - 1)
+  expect folder_reports(last.size - 1)
     == [Report { name: "a", verdict: :failed(:malformed(bad)), partial }]
 }
 
 test "the default limit on a line leaves room for errors at 50,000 nodes" {
   names = List.filled_by(50_000, i => "door_module_{i}")
-  put("a", "frame engine 1 errors {names.join(" ")}\n")
-  expect replay_file("a").nodes.size == 50_001
+  Fs.write_file("a", "frame engine 1 errors {names.join(" ")}\n")
+  expect file_timeline("a").nodes.size == 50_001
 }
 
 test "a problem says what went wrong" {
-  put("a", "\nframe\n")
-  put("b", failed_send)
+  Fs.write_file("a", "\nframe\n")
+  Fs.write_file("b", failed_send)
   Fs.denied.push("b")
-  problems = replay_folder().map(report => match report.verdict {
+  problems = folder_reports().map(report => match report.verdict {
     :failed(problem) => "{problem}"
     :replayed(_) => "none"
   })
@@ -149,7 +136,7 @@ test "a problem says what went wrong" {
 const pieces: List<Text> = ["frame brake 1 errors brake", "\n", "\r", "\u{feff}", " #", "\u{2028}"]
 
 // What should come of a file that holds this text. Its whole lines are read as a text's are.
-fn verdict_for(text: Str) -> Verdict {
+fn expected_verdict(text: Str) -> Verdict {
   whole_lines = if text.find_last('\n') is some(at) { text[..at + 1] } else { "" }
   timeline = confinement.replay_text(whole_lines) catch bad { return :failed(:malformed(bad)) }
   if whole_lines != text { return :failed(:cut_off(text.count("\n") + 1)) }
@@ -159,26 +146,26 @@ fn verdict_for(text: Str) -> Verdict {
 }
 
 // What should be given for the lines before the one at which that file is refused.
-fn partial_for(text: Str) -> Partial? {
-  refused_line = match verdict_for(text) {
+fn expected_partial(text: Str) -> Partial? {
+  refused_line = match expected_verdict(text) {
     :failed(:malformed(bad)) => bad.line
     :failed(:cut_off(line)) => line
     else => return none
   }
 
   earlier = text.split('\n').list()[..refused_line - 1].map(line => "{line}\n").join("")
-  :replayed(timeline) = verdict_for(earlier) else return none
+  :replayed(timeline) = expected_verdict(earlier) else return none
   Partial { refused_line, timeline }
 }
 
 test "every short file replays as its text does, or is refused for its first problem" {
   text = List.filled_by(4, _ => each([""] + pieces)).join("") + each("", "\n")
-  put("a", text)
-  expect replay_folder()
-    == [Report { name: "a", verdict: verdict_for(text), partial: partial_for(text) }]
+  Fs.write_file("a", text)
+  expect folder_reports()
+    == [Report { name: "a", verdict: expected_verdict(text), partial: expected_partial(text) }]
 }
 
 test "a file may begin with more than one byte order mark, as a text may" {
-  put("a", "\u{feff}\u{feff}" + failed_send)
-  expect replay_file("a") == confinement.replay_text(failed_send)
+  Fs.write_file("a", "\u{feff}\u{feff}" + failed_send)
+  expect file_timeline("a") == confinement.replay_text(failed_send)
 }

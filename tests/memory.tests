@@ -1,8 +1,8 @@
 // A replay that runs out of memory takes the whole program with it, and every other trace's report.
 import confinement { BadLine, Report, Witness }
-import grants
 import system { FakeDisk }
 import tasks
+import ./helpers { failed_send, folder_reports }
 
 with Fs, Disk, FileInfo, FileControl = FakeDisk.new()
 
@@ -38,15 +38,15 @@ test "memory grows with the trace and with its changes, and not with one times t
 }
 
 // The test fails if the replay needs more memory than this.
-fn replay_folder_within(memory: Int) -> List<Report> {
+fn folder_reports_within(memory: Int) -> List<Report> {
   limits = tasks.Limits { memory }
-  tasks.isolated(limits: limits, () => confinement.replay_folder(grants.fake_folder().readable))
+  tasks.isolated(limits: limits, () => folder_reports())
 }
 
 test "a capture of zeros that's larger than memory doesn't hide the trace beside it" {
-  Fs.files["a.bin"] = List.filled(32 << 20, u8(0))
-  Fs.files["b.trace"] = copy "frame brake 1\n".bytes
-  reports = replay_folder_within(8 << 20)
+  Fs.write_file("a.bin", List.filled(32 << 20, u8(0)))
+  Fs.write_file("b.trace", "frame brake 1\n")
+  reports = folder_reports_within(8 << 20)
   expect reports.size == 2
   expect reports[0].verdict is :failed(:malformed(BadLine { line: 1, .. }))
   expect reports[1].verdict == :replayed(confinement.replay_text("frame brake 1"))
@@ -57,11 +57,9 @@ test "whatever fills the rest of a file, it's refused without being held in memo
   filler: List<u8> = each([0], [0xff], copy "x ".bytes, copy "frame brake 1\r".bytes)
   var contents = copy filler
   while contents.size < 16 << 20 { contents += contents }
-  Fs.files["a"] = concat([start, contents, [0]])
-  expect replay_folder_within(8 << 20)[0].verdict is :failed(:malformed(bad)) and bad.line == line
+  Fs.write_file("a", concat([start, contents, [0]]))
+  expect folder_reports_within(8 << 20)[0].verdict is :failed(:malformed(bad)) and bad.line == line
 }
-
-const failed_send = "frame brake 120#0A errors brake\n"
 
 // Each round has a failed send and 8 good ones, so it leaves the transmit counter where it was.
 // Every send has a payload of its own.
@@ -78,8 +76,8 @@ fn rounds(identifier_in: fn(Int) -> Text) -> Text {
 
 test "memory doesn't grow with the sends in a climb" {
   set_time_limit(120s)
-  Fs.files["a"] = concat([failed_send, rounds(_ => "120"), failed_send.repeat(31)])
-  expect replay_folder_within(1 << 20)[0].verdict is :replayed(timeline)
+  Fs.write_file("a", concat([failed_send, rounds(_ => "120"), failed_send.repeat(31)]))
+  expect folder_reports_within(1 << 20)[0].verdict is :replayed(timeline)
     and timeline.outages is [outage]
     and (outage.line, outage.climb.first_line) == (900_032, 1)
     and (outage.climb.failed_sends, outage.climb.sends) == (100_032, 900_032)
@@ -88,7 +86,7 @@ test "memory doesn't grow with the sends in a climb" {
 
 test "memory doesn't grow with climbs that fell back to zero" {
   set_time_limit(120s)
-  Fs.files["a"] = rounds(round => "id{round}").into_bytes()
-  expect replay_folder_within(1 << 20)[0].verdict is :replayed(timeline)
+  Fs.write_file("a", rounds(round => "id{round}"))
+  expect folder_reports_within(1 << 20)[0].verdict is :replayed(timeline)
     and timeline.outages.is_empty()
 }

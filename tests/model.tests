@@ -3,8 +3,8 @@
 import confinement {
   Change, Climb, Conflict, Frame, Identifier, Outage, Report, State, TimeAway, Witness,
 }
-import grants
 import system { FakeDisk }
+import ./helpers { report_for }
 
 with Fs, Disk, FileInfo, FileControl = FakeDisk.new()
 
@@ -263,20 +263,18 @@ fn expect_agreement(steps: [Step]) -> Model {
   for at, line in printed.lines() { expect line.starts_with(starts[at]) }
 
   // A file in a folder replays the same, down to the order of its nodes, which `==` leaves out.
-  Fs.files["trace"] = concat([text, "\n"])
-  reports = confinement.replay_folder(grants.fake_folder().readable)
+  report = report_for(text + "\n")
   if model.lines.is_empty() {
-    expect reports is [Report { verdict: :failed(:no_events), .. }]
+    expect report.verdict == :failed(:no_events)
   } else {
-    expect reports is [Report { verdict: :replayed(from_file), .. }]
+    expect report.verdict is :replayed(from_file)
       and from_file == replayed
       and "{from_file}" == printed
 
     // So do the same lines when they come before one that's refused.
     ending = ["recessive 1408", "frame door 1 errors brake b@d\n{text}\n"][text.size % 2]
-    Fs.files["trace"] = concat([text, "\n", ending])
-    refused = confinement.replay_folder(grants.fake_folder().readable)
-    expect refused is [Report { verdict: :failed(_), partial: some(partial), .. }]
+    refused = report_for(text + "\n" + ending)
+    expect refused is Report { verdict: :failed(_), partial: some(partial), .. }
       and partial.refused_line == model.lines.size + 1
       and partial.timeline == replayed
       and "{partial.timeline}" == printed

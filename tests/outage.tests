@@ -1,7 +1,5 @@
 import confinement { Climb, Identifier, Outage, TimeAway, Witness }
-
-const failed_send = "frame brake 120#0A errors brake\n"
-const good_send = "frame brake 120#0A\n"
+import ./helpers { failed_send, good_send }
 
 // Leaves brake with a transmit counter of 15.
 const mixed_sends = """

@@ -1,27 +1,12 @@
 // A folder's file that's refused at a line still gets the timeline of the lines before that one.
-import confinement { BadLine, Partial, Report, TimeAway, Timeline }
-import grants
+import confinement { BadLine, Partial, TimeAway }
 import system { FakeDisk }
+import ./helpers { failed_send, report_for, timeline_before }
 
 with Fs, Disk, FileInfo, FileControl = FakeDisk.new()
 
-const failed_send = "frame brake 120#0A errors brake\n"
-
-fn report_on(contents: [u8], max_line_bytes: Size = confinement.default_max_line_bytes) -> Report {
-  Fs.files["a"] = copy contents
-  reports = confinement.replay_folder(grants.fake_folder().readable, max_line_bytes)
-  expect reports.size == 1
-  reports[0]
-}
-
-fn timeline_before(line: Size, report: Report) -> Timeline {
-  partial = report.partial else panic("the report has no timeline")
-  expect partial.refused_line == line
-  partial.timeline
-}
-
 test "a file that's cut off has the timeline of its whole lines" {
-  report = report_on(failed_send.repeat(16) + "frame brake 120#0A")
+  report = report_for(failed_send.repeat(16) + "frame brake 120#0A")
   expect report.verdict == :failed(:cut_off(17))
   expect "{timeline_before(17, report)}".lines() == [
     "line 16: brake error-active -> error-passive (tx 128, rx 0) on frame 120#0A from brake, "
@@ -31,13 +16,13 @@ test "a file that's cut off has the timeline of its whole lines" {
 }
 
 test "an unfinished line doesn't take a node off the bus" {
-  report = report_on(failed_send.repeat(32).trim_end())
+  report = report_for(failed_send.repeat(32).trim_end())
   expect report.verdict == :failed(:cut_off(32))
   expect timeline_before(32, report).outages.is_empty()
 }
 
 test "an outage that's under way at a bad line lasts to the end of the lines before it" {
-  report = report_on(failed_send.repeat(34) + "fame brake 1\nrecessive 1408\n")
+  report = report_for(failed_send.repeat(34) + "fame brake 1\nrecessive 1408\n")
   expect report.verdict
     == :failed(:malformed(BadLine { line: 35, mistake: :unknown_event("fame") }))
   timeline = timeline_before(35, report)
@@ -46,14 +31,14 @@ test "an outage that's under way at a bad line lasts to the end of the lines bef
 }
 
 test "an unfinished line doesn't bring a node back" {
-  report = report_on(failed_send.repeat(32) + "recessive 1407\nrecessive 11")
+  report = report_for(failed_send.repeat(32) + "recessive 1407\nrecessive 11")
   expect report.verdict == :failed(:cut_off(34))
   brake = timeline_before(34, report).nodes["brake"]
   expect brake.state() == :bus_off and brake.recessive_runs == 127
 }
 
 test "the good names on a bad line aren't nodes" {
-  report = report_on(failed_send + "frame dash 1 errors door b@d\n" + failed_send)
+  report = report_for(failed_send + "frame dash 1 errors door b@d\n" + failed_send)
   expect report.verdict == :failed(:malformed(BadLine { line: 2, mistake: :bad_name("b@d") }))
   nodes = timeline_before(2, report).nodes
   expect nodes.keys() == ["brake"]
@@ -61,14 +46,14 @@ test "the good names on a bad line aren't nodes" {
 }
 
 test "a mark that changes the direction of text is refused, even in a comment" {
-  report = report_on(failed_send + "recessive 11 # \u{202e}\n")
+  report = report_for(failed_send + "recessive 11 # \u{202e}\n")
   expect report.verdict is :failed(problem)
     and "{problem}" == "line 2: it has a control character, or isn't UTF-8"
   expect timeline_before(2, report).nodes["brake"].transmit_errors == 8
 }
 
 test "a failed send that ran into the next line doesn't pass for a good one" {
-  report = report_on(failed_send.repeat(31) + "frame brake 120#0A errors brakerecessive 11\n")
+  report = report_for(failed_send.repeat(31) + "frame brake 120#0A errors brakerecessive 11\n")
   expect report.verdict is :failed(problem)
     and "{problem}"
       == "line 32: brakerecessive isn't a node's name, so two lines may have run together"
@@ -81,13 +66,13 @@ test "a failed send that ran into the next line doesn't pass for a good one" {
 
 test "wherever a failed send is cut, it's refused if the recorder carries on after it" {
   joined = failed_send[..each(1..=31)] + each("recessive 11\n", "dominant 6\n", failed_send)
-  report = report_on(failed_send.repeat(31) + joined)
+  report = report_for(failed_send.repeat(31) + joined)
   expect report.verdict is :failed(:malformed(BadLine { line: 32, .. }))
   expect timeline_before(32, report).nodes["brake"].transmit_errors == 248
 }
 
 test "a line that's too long has the timeline before it" {
-  report = report_on(failed_send.repeat(2) + "x".repeat(100) + "\n" + failed_send, 40)
+  report = report_for(failed_send.repeat(2) + "x".repeat(100) + "\n" + failed_send, 40)
   expect report.verdict == :failed(:malformed(BadLine { line: 3, mistake: :too_long(40) }))
   expect timeline_before(3, report).nodes["brake"].transmit_errors == 16
 }
@@ -98,18 +83,18 @@ test "a disk that fails partway gives its error and no timeline" {
 
   // The file is read whole once, to find the call that's halfway.
   Fs.failing_calls = [1_000_000]
-  expect report_on(contents).verdict is :replayed(_)
+  expect report_for(contents).verdict is :replayed(_)
   calls = 1_000_000 - Fs.failing_calls[0]
   expect calls > 20
 
   Fs.failing_calls = [calls / 2]
-  report = report_on(contents)
+  report = report_for(contents)
   expect report.verdict is :failed(:unreadable(_)) and report.partial is none
 }
 
 test "a file that can't be opened has no timeline" {
   Fs.denied.push("a")
-  report = report_on(failed_send + "frame")
+  report = report_for(failed_send + "frame")
   expect report.verdict is :failed(:unreadable(_)) and report.partial is none
 }
 
@@ -126,12 +111,12 @@ const refused_endings: List<Text> = [
 ]
 
 test "a file with no event before its refused line gets no timeline" {
-  report = report_on(each("", "\u{feff}\n", "# bench run 4\n\n") + each(refused_endings), 40)
+  report = report_for(each("", "\u{feff}\n", "# bench run 4\n\n") + each(refused_endings), 40)
   expect report.verdict is :failed(:cut_off(_) | :malformed(_)) and report.partial is none
 }
 
 test "an event that leaves no mark is enough for a timeline" {
-  report = report_on("# bench run 4\nrecessive 0\n\n" + each(refused_endings), 40)
+  report = report_for("# bench run 4\nrecessive 0\n\n" + each(refused_endings), 40)
   expect timeline_before(4, report).nodes.is_empty()
 }
 
@@ -139,6 +124,6 @@ test "nothing from the refused line on counts, wherever in a long file's pieces 
   // These have 32 bytes each, so the refused line begins at, or lies across, a power of two.
   sends = (1 << each(7, 11, 12, 13)) - each(0, 1)
   earlier = each("", "#\n") + failed_send.repeat(sends)
-  expect report_on(earlier + each(refused_endings), 40).partial
+  expect report_for(earlier + each(refused_endings), 40).partial
     == Partial { refused_line: earlier.count("\n") + 1, timeline: confinement.replay_text(earlier) }
 }

@@ -1,20 +1,13 @@
 // A recording that was cut off, or never began, mustn't pass for a whole trace.
-import confinement { BadLine, Timeline }
-import grants
+import confinement { BadLine }
 import system { FakeDisk }
+import ./helpers { failed_send, folder_reports, timeline_for }
 
 with Fs, Disk, FileInfo, FileControl = FakeDisk.new()
 
-const failed_send = "frame brake 120#0A errors brake\n"
-
-fn replay(contents: [u8], max_line_bytes: Size = confinement.default_max_line_bytes) -> Timeline {
-  Fs.files["a"] = copy contents
-  confinement.replay_file(grants.fake_folder().readable, "a", max_line_bytes)
-}
-
 // Returns the problem as it prints, or none if the file is replayed.
 fn refusal_of(contents: [u8]) -> Text? {
-  _ = replay(contents) catch problem { return "{problem}" }
+  _ = timeline_for(contents) catch problem { return "{problem}" }
   none
 }
 
@@ -23,7 +16,7 @@ fn cut_off_at(line: Size) -> Text {
 }
 
 test "a failed frame that's cut short doesn't pass for a good one" {
-  whole = replay(failed_send.repeat(17))
+  whole = timeline_for(failed_send.repeat(17))
   expect whole.changes.map(change => (change.line, change.to)) == [(16, :error_passive)]
   expect whole.nodes["brake"].transmit_errors == 136
 
@@ -41,17 +34,20 @@ test "an unfinished line is cut off, whatever it has in it" {
     "# ö".bytes[..3],
   )
 
-  expect replay(concat([failed_send.repeat(31), last])) fails :cut_off(32)
+  expect timeline_for(concat([failed_send.repeat(31), last])) fails :cut_off(32)
 }
 
 test "a bad line before an unfinished one is the one that's reported" {
   contents = failed_send + "fame brake 1\nframe dash"
-  expect replay(contents) fails :malformed(BadLine { line: 2, mistake: :unknown_event("fame") })
+  expect timeline_for(contents) fails :malformed(BadLine {
+    line: 2,
+    mistake: :unknown_event("fame"),
+  })
 }
 
 test "an unfinished line that's over the limit is too long" {
   contents = failed_send + "x".repeat(100)
-  expect replay(contents, 40) fails :malformed(BadLine { line: 2, mistake: :too_long(40) })
+  expect timeline_for(contents, 40) fails :malformed(BadLine { line: 2, mistake: :too_long(40) })
 }
 
 test "a text needs no last line ending" {
@@ -63,19 +59,19 @@ test "a file that recorded nothing doesn't pass for a bus with no trouble" {
 }
 
 test "a header that's unfinished is cut off, though the file has no events either" {
-  expect replay("# bench run 4") fails :cut_off(1)
+  expect timeline_for("# bench run 4") fails :cut_off(1)
 }
 
 test "a stretch of no bits is an event" {
-  timeline = replay("recessive 0\r\n")
+  timeline = timeline_for("recessive 0\r\n")
   expect timeline.nodes.is_empty() and timeline.changes.is_empty()
 }
 
 test "a file that's cut off or empty doesn't hide the trace beside it" {
-  Fs.files["a"] = concat([failed_send.repeat(16), "frame brake 120#0A"])
-  Fs.files["b"] = []
-  Fs.files["c"] = copy failed_send.repeat(32).bytes
-  reports = confinement.replay_folder(grants.fake_folder().readable)
+  Fs.write_file("a", concat([failed_send.repeat(16), "frame brake 120#0A"]))
+  Fs.write_file("b", "")
+  Fs.write_file("c", failed_send.repeat(32))
+  reports = folder_reports()
   expect reports.map(report => report.name) == ["a", "b", "c"]
   expect reports[0].verdict == :failed(:cut_off(17))
   expect reports[1].verdict == :failed(:no_events)
@@ -110,9 +106,9 @@ fn expect_cut_is_safe(trace: Str, size: Size) {
   if not kept.is_empty() and not kept.ends_with("\n") {
     expect refusal_of(kept) == cut_off_at(kept.count(byte => byte == '\n') + 1)
   } else if ["frame", "recessive", "dominant"].any(keyword => kept.contains(keyword)) {
-    expect replay(kept) == confinement.replay_text(trace[..size])
+    expect timeline_for(kept) == confinement.replay_text(trace[..size])
   } else {
-    expect replay(kept) fails :no_events
+    expect timeline_for(kept) fails :no_events
   }
 }
 
@@ -134,7 +130,7 @@ test "wherever an event's words are cut, a stretch that's written straight after
   for size in 1..=words.size {
     for keyword in ["recessive", "dominant"] {
       joined = concat([failed_send, words.bytes[..size], "{keyword} {bits}\n"])
-      expect replay(joined) fails :malformed(BadLine { line: 2, .. })
+      expect timeline_for(joined) fails :malformed(BadLine { line: 2, .. })
     }
   }
 }
@@ -157,6 +153,6 @@ test "a file gets a timeline exactly when it has an event, wherever that is" {
   if event.is_empty() {
     expect refusal_of(text) == "it has no events"
   } else {
-    expect replay(text) == confinement.replay_text(text)
+    expect timeline_for(text) == confinement.replay_text(text)
   }
 }
