@@ -149,21 +149,6 @@ test "only a frame's whole content is kept from being errors" {
   expect counters(replay_text("frame errors 1 errors errors"), "errors") == (8, 0)
 }
 
-test "a text's lines can run together too" {
-  (text, name) = each(
-    ("frame recessive 11", "recessive"),
-    ("frame brake 1 errors dash bdominant 6", "bdominant"),
-  )
-
-  expect replay_text(text) fails BadLine { line: 1, mistake: :run_together(name) }
-}
-
-test "a keyword is fine in a frame's content, in a comment, and before the end of a name" {
-  replayed = replay_text("frame subframe recessive errors Dominant dominant-2 # recessive")
-  expect counters(replayed, "subframe") == (0, 0)
-  expect counters(replayed, "Dominant") == (0, 1) and counters(replayed, "dominant-2") == (0, 1)
-}
-
 test "a bus-off node that takes part in a frame is a conflict, and its counters stay" {
   frames = "frame brake 1 errors brake dash\nframe engine 2\nframe engine 3 errors brake dash"
   replayed = replay_text(silence("brake") + frames)

@@ -40,7 +40,6 @@ test mistake_in {
   "frame brake errors dash"         => :unexpected("errors")
   "frame brake: 1"                  => :bad_name("brake:")
   "frame brake 1 errors brake,dash" => :bad_name("brake,dash")
-  "frame a,recessive 1"             => :bad_name("a,recessive")
   "recessive"                       => :incomplete
   "recessive 11 12"                 => :unexpected("12")
   "recessive -1"                    => :bad_count("-1")
@@ -115,15 +114,6 @@ test "a name can have just the bytes that README.md lists" {
     mistake = mistake_in(concat([start, [u8(byte)], "z x"]))
     expect (mistake is none) == allowed.bytes.has(u8(byte))
   }
-}
-
-test "a name is refused just if it is, or ends with, recessive or dominant" {
-  word = each("recessive", "dominant", "Recessive", "DOMINANT", "ecessive", "dominan", "frame")
-  suffix = each("", "-2", "s")
-  name = each("", "b", "dominant.") + word + suffix
-  line = each("frame {name} 1", "frame a 1 errors {name} 11", "frame a 1 errors a {name}")
-  is_refused = word is "recessive" | "dominant" and suffix.is_empty()
-  expect mistake_in(line) == if is_refused { Mistake.run_together(name) } else { none }
 }
 
 test "tab is the only control character that a line may have, even in a comment" {

@@ -43,3 +43,23 @@ pub fn timeline_before(line: Size, report: Report) -> Timeline {
 pub fn replayed_report(name: Str, text: Str) -> Report {
   Report { name, verdict: :replayed(confinement.replay_text(text)) }
 }
+
+// A good line, for tests that generate traces and then cut them. Most of these lines have a
+// beginning that's a good line too, and says something else.
+pub type Line = frame(u8, Set<u8>) | recessive(u16) | dominant(u16) | comment | blank
+pub type Ending = lf | crlf | comment_and_lf
+
+pub fn written(line: Line, ending: Ending) -> Text {
+  words = match line {
+    :frame(sender, errors_at) => {
+      names = errors_at.keys().first_items(3).map(number => " ecu{number % 12}").join("")
+      "frame ecu{sender % 12} 120#größe{if names.is_empty() { "" } else { " errors" }}{names}"
+    }
+    :recessive(bits) => "recessive {bits}"
+    :dominant(bits) => "dominant {bits}"
+    :comment => "# bench run 4"
+    :blank => ""
+  }
+
+  words + ["\n", "\r\n", "  # 20 €\n"][Int(ending)]
+}

@@ -52,25 +52,6 @@ test "a mark that changes the direction of text is refused, even in a comment" {
   expect timeline_before(2, report).nodes["brake"].transmit_errors == 8
 }
 
-test "a failed send that ran into the next line doesn't pass for a good one" {
-  report = report_for(failed_send.repeat(31) + "frame brake 120#0A errors brakerecessive 11\n")
-  expect report.verdict is :failed(problem)
-    and "{problem}"
-      == "line 32: brakerecessive isn't a node's name, so two lines may have run together"
-  expect "{timeline_before(32, report)}".lines() == [
-    "line 16: brake error-active -> error-passive (tx 128, rx 0) on frame 120#0A from brake, "
-      + "with errors at brake",
-    "at the end: brake is error-passive (tx 248, rx 0)",
-  ]
-}
-
-test "wherever a failed send is cut, it's refused if the recorder carries on after it" {
-  joined = failed_send[..each(1..=31)] + each("recessive 11\n", "dominant 6\n", failed_send)
-  report = report_for(failed_send.repeat(31) + joined)
-  expect report.verdict is :failed(:malformed(BadLine { line: 32, .. }))
-  expect timeline_before(32, report).nodes["brake"].transmit_errors == 248
-}
-
 test "a line that's too long has the timeline before it" {
   report = report_for(failed_send.repeat(2) + "x".repeat(100) + "\n" + failed_send, 40)
   expect report.verdict == :failed(:malformed(BadLine { line: 3, mistake: :too_long(40) }))

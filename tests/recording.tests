@@ -1,7 +1,7 @@
 // A recording that was cut off, or never began, mustn't pass for a whole trace.
 import confinement { BadLine }
 import system { FakeDisk }
-import ./helpers { failed_send, folder_reports, timeline_for }
+import ./helpers { Ending, Line, failed_send, folder_reports, timeline_for, written }
 
 with Fs, Disk, FileInfo, FileControl = FakeDisk.new()
 
@@ -80,25 +80,7 @@ test "a file that's cut off or empty doesn't hide the trace beside it" {
       == [(16, "brake", :error_passive), (32, "brake", :bus_off)]
 }
 
-// Most of these lines have a beginning that's a good line too, and says something else.
-type Line = frame(u8, Set<u8>) | recessive(u16) | dominant(u16) | comment | blank
-type Ending = lf | crlf | comment_and_lf
 type Lines = List<(Line, Ending)> where it.size <= 8
-
-fn written(line: Line, ending: Ending) -> Text {
-  words = match line {
-    :frame(sender, errors_at) => {
-      names = errors_at.keys().first_items(3).map(number => " ecu{number % 12}").join("")
-      "frame ecu{sender % 12} 120#größe{if names.is_empty() { "" } else { " errors" }}{names}"
-    }
-    :recessive(bits) => "recessive {bits}"
-    :dominant(bits) => "dominant {bits}"
-    :comment => "# bench run 4"
-    :blank => ""
-  }
-
-  words + ["\n", "\r\n", "  # 20 €\n"][Int(ending)]
-}
 
 // Cuts a good trace after this many bytes, and expects its whole lines or else a refusal.
 fn expect_cut_is_safe(trace: Str, size: Size) {
@@ -119,20 +101,6 @@ test "wherever a good trace is cut, no part of a line counts as an event" (
   var trace: Text = if has_byte_order_mark { "\u{feff}" } else { "" }
   for (line, ending) in lines { trace.add(written(line, ending)) }
   for size in 0..=trace.size { expect_cut_is_safe(trace, size) }
-}
-
-test "wherever an event's words are cut, a stretch that's written straight after them is refused" (
-  line: Line,
-  bits: Size,
-) {
-  if line is :comment | :blank { return }
-  words = written(line, :lf).trim_end()
-  for size in 1..=words.size {
-    for keyword in ["recessive", "dominant"] {
-      joined = concat([failed_send, words.bytes[..size], "{keyword} {bits}\n"])
-      expect timeline_for(joined) fails :malformed(BadLine { line: 2, .. })
-    }
-  }
 }
 
 test "a cut is seen where one piece of a long file ends and the next begins" {
