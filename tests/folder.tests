@@ -44,17 +44,6 @@ test "a missing file isn't an empty trace" {
   expect file_timeline("a") fails :unreadable(io.Error { reason: :missing, .. })
 }
 
-test "a file of many pieces replays as its text does, if its last line is whole" {
-  cycle = failed_send.repeat(32) + "# größer {"x".repeat(9000)}\r\nrecessive 1408\r\n"
-  text = "\u{feff}" + cycle.repeat(120) + "frame dash 2 errors dash"
-  Fs.write_file("long", text)
-  expect file_timeline("long") fails :cut_off(4081)
-
-  Fs.write_file("long", text + "\n")
-  expect file_timeline("long") == confinement.replay_text(text)
-  expect file_timeline("long").changes.size == 360 and file_timeline("long").nodes.has("dash")
-}
-
 test "a failing disk never makes part of a trace pass for all of it" {
   text = failed_send.repeat(32)
   Fs.write_file("a", text)
@@ -91,15 +80,6 @@ test "every file of a large folder gets its own report" {
   names = List.filled_by(300, i => i.zero_pad(3))
   for name in names { Fs.write_file(name, "frame ecu{name} 1\n") }
   expect folder_reports() == names.map(name => replayed_report(name, "frame ecu{name} 1"))
-}
-
-test "a bad line far into a file is reported by its number, and so is an unfinished one" {
-  text = "recessive 11\n".repeat(100_000) + "frame brake 1 errors"
-  Fs.write_file("a", text)
-  expect file_timeline("a") fails :cut_off(100_001)
-
-  Fs.write_file("a", text + "\n")
-  expect file_timeline("a") fails :malformed(BadLine { line: 100_001, mistake: :incomplete })
 }
 
 test "a line can be as long as the caller allows, counting its line ending, and no longer" {

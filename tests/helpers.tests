@@ -32,6 +32,12 @@ pub fn timeline_for(contents: [u8], max_line_bytes: Size = default_max_line_byte
   file_timeline("a", max_line_bytes)
 }
 
+// Does the same, and returns the problem as it prints, or none if the file is replayed.
+pub fn refusal_of(contents: [u8]) -> Text? {
+  _ = timeline_for(contents) catch problem { return "{problem}" }
+  none
+}
+
 // Expects a report to have a timeline of the lines before this one, and returns it.
 pub fn timeline_before(line: Size, report: Report) -> Timeline {
   partial = report.partial else panic("the report has no timeline")

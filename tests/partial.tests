@@ -5,22 +5,6 @@ import ./helpers { failed_send, report_for, timeline_before }
 
 with Fs, Disk, FileInfo, FileControl = FakeDisk.new()
 
-test "a file that's cut off has the timeline of its whole lines" {
-  report = report_for(failed_send.repeat(16) + "frame brake 120#0A")
-  expect report.verdict == :failed(:cut_off(17))
-  expect "{timeline_before(17, report)}".lines() == [
-    "line 16: brake error-active -> error-passive (tx 128, rx 0) on frame 120#0A from brake, "
-      + "with errors at brake",
-    "at the end: brake is error-passive (tx 128, rx 0)",
-  ]
-}
-
-test "an unfinished line doesn't take a node off the bus" {
-  report = report_for(failed_send.repeat(32).trim_end())
-  expect report.verdict == :failed(:cut_off(32))
-  expect timeline_before(32, report).outages.is_empty()
-}
-
 test "an outage that's under way at a bad line lasts to the end of the lines before it" {
   report = report_for(failed_send.repeat(34) + "fame brake 1\nrecessive 1408\n")
   expect report.verdict
@@ -28,13 +12,6 @@ test "an outage that's under way at a bad line lasts to the end of the lines bef
   timeline = timeline_before(35, report)
   expect timeline.conflicts.map(conflict => conflict.line) == [33, 34]
   expect timeline.outages is [outage] and outage.away == TimeAway { frames: 2, conflicts: 2 }
-}
-
-test "an unfinished line doesn't bring a node back" {
-  report = report_for(failed_send.repeat(32) + "recessive 1407\nrecessive 11")
-  expect report.verdict == :failed(:cut_off(34))
-  brake = timeline_before(34, report).nodes["brake"]
-  expect brake.state() == :bus_off and brake.recessive_runs == 127
 }
 
 test "the good names on a bad line aren't nodes" {

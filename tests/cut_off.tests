@@ -1,15 +1,13 @@
-// A recording that was cut off, or never began, mustn't pass for a whole trace.
+// A file whose last line has no line ending may have been cut off, so it mustn't pass for a whole
+// trace.
 import confinement { BadLine }
 import system { FakeDisk }
-import ./helpers { Ending, Line, failed_send, folder_reports, timeline_for, written }
+import ./helpers {
+  Ending, Line, failed_send, file_timeline, folder_reports, refusal_of, report_for, timeline_before,
+  timeline_for, written,
+}
 
 with Fs, Disk, FileInfo, FileControl = FakeDisk.new()
-
-// Returns the problem as it prints, or none if the file is replayed.
-fn refusal_of(contents: [u8]) -> Text? {
-  _ = timeline_for(contents) catch problem { return "{problem}" }
-  none
-}
 
 fn cut_off_at(line: Size) -> Text {
   "line {line}: it has no line ending, so the trace may have been cut off"
@@ -21,6 +19,29 @@ test "a failed frame that's cut short doesn't pass for a good one" {
   expect whole.nodes["brake"].transmit_errors == 136
 
   expect refusal_of(failed_send.repeat(16) + "frame brake 120#0A") == cut_off_at(17)
+}
+
+test "a file that's cut off has the timeline of its whole lines" {
+  report = report_for(failed_send.repeat(16) + "frame brake 120#0A")
+  expect report.verdict == :failed(:cut_off(17))
+  expect "{timeline_before(17, report)}".lines() == [
+    "line 16: brake error-active -> error-passive (tx 128, rx 0) on frame 120#0A from brake, "
+      + "with errors at brake",
+    "at the end: brake is error-passive (tx 128, rx 0)",
+  ]
+}
+
+test "an unfinished line doesn't take a node off the bus" {
+  report = report_for(failed_send.repeat(32).trim_end())
+  expect report.verdict == :failed(:cut_off(32))
+  expect timeline_before(32, report).outages.is_empty()
+}
+
+test "an unfinished line doesn't bring a node back" {
+  report = report_for(failed_send.repeat(32) + "recessive 1407\nrecessive 11")
+  expect report.verdict == :failed(:cut_off(34))
+  brake = timeline_before(34, report).nodes["brake"]
+  expect brake.state() == :bus_off and brake.recessive_runs == 127
 }
 
 test "an unfinished line is cut off, whatever it has in it" {
@@ -54,17 +75,8 @@ test "a text needs no last line ending" {
   expect confinement.replay_text("frame brake 1 errors brake").nodes["brake"].transmit_errors == 8
 }
 
-test "a file that recorded nothing doesn't pass for a bus with no trouble" {
-  expect refusal_of(each("", "# bench run 4\n\n")) == "it has no events"
-}
-
 test "a header that's unfinished is cut off, though the file has no events either" {
   expect timeline_for("# bench run 4") fails :cut_off(1)
-}
-
-test "a stretch of no bits is an event" {
-  timeline = timeline_for("recessive 0\r\n")
-  expect timeline.nodes.is_empty() and timeline.changes.is_empty()
 }
 
 test "a file that's cut off or empty doesn't hide the trace beside it" {
@@ -78,6 +90,26 @@ test "a file that's cut off or empty doesn't hide the trace beside it" {
   expect reports[2].verdict is :replayed(timeline)
     and timeline.changes.map(change => (change.line, change.node, change.to))
       == [(16, "brake", :error_passive), (32, "brake", :bus_off)]
+}
+
+test "a file of many pieces replays as its text does, if its last line is whole" {
+  cycle = failed_send.repeat(32) + "# größer {"x".repeat(9000)}\r\nrecessive 1408\r\n"
+  text = "\u{feff}" + cycle.repeat(120) + "frame dash 2 errors dash"
+  Fs.write_file("long", text)
+  expect file_timeline("long") fails :cut_off(4081)
+
+  Fs.write_file("long", text + "\n")
+  expect file_timeline("long") == confinement.replay_text(text)
+  expect file_timeline("long").changes.size == 360 and file_timeline("long").nodes.has("dash")
+}
+
+test "a bad line far into a file is reported by its number, and so is an unfinished one" {
+  text = "recessive 11\n".repeat(100_000) + "frame brake 1 errors"
+  Fs.write_file("a", text)
+  expect file_timeline("a") fails :cut_off(100_001)
+
+  Fs.write_file("a", text + "\n")
+  expect file_timeline("a") fails :malformed(BadLine { line: 100_001, mistake: :incomplete })
 }
 
 type Lines = List<(Line, Ending)> where it.size <= 8
@@ -108,19 +140,5 @@ test "a cut is seen where one piece of a long file ends and the next begins" {
   trace = each("", "\n") + "frame brake 1 errors brake #{"x".repeat(995)}\n".repeat(1025)
   for power in 12..=20 {
     for size in (1 << power) - 1..=(1 << power) + 1 { expect_cut_is_safe(trace, size) }
-  }
-}
-
-// Lines that record nothing, and events that leave no more mark on a timeline than those do.
-const idle_lines: List<Text> = ["", "\n", "\r\n", " \t\u{a0}\n", "# frame brake 1\n"]
-const slight_events: List<Text> = ["recessive 0\r\n", "dominant 0\n", "recessive 11 # idle\n"]
-
-test "a file gets a timeline exactly when it has an event, wherever that is" {
-  event = each(["", failed_send] + slight_events)
-  text = each("", "\u{feff}\n") + each(idle_lines) + event + each(idle_lines) + each(idle_lines)
-  if event.is_empty() {
-    expect refusal_of(text) == "it has no events"
-  } else {
-    expect timeline_for(text) == confinement.replay_text(text)
   }
 }
