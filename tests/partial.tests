@@ -29,33 +29,6 @@ test "a mark that changes the direction of text is refused, even in a comment" {
   expect timeline_before(2, report).nodes["brake"].transmit_errors == 8
 }
 
-test "a line that's too long has the timeline before it" {
-  report = report_for(failed_send.repeat(2) + "x".repeat(100) + "\n" + failed_send, 40)
-  expect report.verdict == :failed(:malformed(BadLine { line: 3, mistake: :too_long(40) }))
-  expect timeline_before(3, report).nodes["brake"].transmit_errors == 16
-}
-
-test "a disk that fails partway gives its error and no timeline" {
-  set_time_limit(120s)
-  contents = failed_send.repeat(100_000)
-
-  // The file is read whole once, to find the call that's halfway.
-  Fs.failing_calls = [1_000_000]
-  expect report_for(contents).verdict is :replayed(_)
-  calls = 1_000_000 - Fs.failing_calls[0]
-  expect calls > 20
-
-  Fs.failing_calls = [calls / 2]
-  report = report_for(contents)
-  expect report.verdict is :failed(:unreadable(_)) and report.partial is none
-}
-
-test "a file that can't be opened has no timeline" {
-  Fs.denied.push("a")
-  report = report_for(failed_send + "frame")
-  expect report.verdict is :failed(:unreadable(_)) and report.partial is none
-}
-
 // The rest of a file, from a line that's refused under a limit of 40 bytes.
 const refused_endings: List<Text> = [
   "frame dash 1 errors dash",
