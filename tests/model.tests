@@ -1,10 +1,10 @@
 // Compares the package with a model that's written from the spec's words. The model knows all of
 // its nodes from the start, and goes one bit at a time.
 import confinement {
-  Change, Climb, Conflict, Frame, Identifier, Outage, Report, State, TimeAway, Witness,
+  Change, Climb, Conflict, Frame, Identifier, Outage, State, TimeAway, Timeline, Witness,
 }
 import system { FakeDisk }
-import ./helpers { report_for }
+import ./helpers { report_for, timeline_before }
 
 with Fs, Disk, FileInfo, FileControl = FakeDisk.new()
 
@@ -65,8 +65,10 @@ fn Sent.has_witness(self, name: Str) -> Bool {
     and not @were_bus_off.has(name)
 }
 
-// Some differ only in their capitals, and one is the start of another.
-const identifiers: List<Text> = ["7ff", "120", "7FF", "12", "0C0"]
+// Frames take these in turn, by line. Some differ only in their capitals, and one is the start of
+// another. Two come twice, so that a climb has uneven counts to sort as well as ties. There are
+// seven so that each meets all three kinds of payload, which also go by line.
+const identifiers: List<Text> = ["7ff", "120", "7FF", "12", "0C0", "7ff", "120"]
 
 // It writes the trace as it goes. The nodes that the trace has named come first, in that order.
 data Model {
@@ -88,7 +90,7 @@ fn Model.mention(edit self, name: Str) {
 
 fn Model.frame(edit self, sender: Str, errors_at: [Text]) {
   // Most contents have a payload that no other line has.
-  identifier = identifiers[@lines.size % 7 % identifiers.size]
+  identifier = identifiers[@lines.size % identifiers.size]
   content = identifier + ["#{@lines.size}", "#{@lines.size}#00", ""][@lines.size % 3]
   frame = Frozen.of(Frame { sender, content, errors_at: Set.of(errors_at) })
   errors = if errors_at.is_empty() { "" } else { "errors {errors_at.join(" ")}" }
@@ -240,53 +242,79 @@ fn Model.starts_of_printed_lines(self) -> List<Text> {
   starts
 }
 
-fn expect_agreement(steps: [Step]) -> Model {
+fn model_after(steps: [Step]) -> Model {
   names = Name.all.map(name => Text(name.name)) + bystanders
   var model = Model { nodes: names.map(name => ModelNode { name }) }
   for step in steps { model.follow(step) }
-
-  text = model.lines.join("\n")
-  replayed = confinement.replay_text(text)
-  expect replayed.changes == model.changes
-  expect replayed.conflicts == model.conflicts
-  expect replayed.outages == model.outages()
-  expect replayed.nodes.keys() == model.nodes[..model.named].map(node => node.name)
-  for expected in model.nodes[..model.named] {
-    node = replayed.nodes[expected.name]
-    expect (node.transmit_errors, node.receive_errors) == (expected.transmit, expected.receive)
-    expect (node.recessive_runs, node.recessive_bits) == (expected.runs, expected.in_a_row)
-  }
-
-  printed = "{replayed}"
-  starts = model.starts_of_printed_lines()
-  expect printed.lines().size == starts.size
-  for at, line in printed.lines() { expect line.starts_with(starts[at]) }
-
-  // A file in a folder replays the same, down to the order of its nodes, which `==` leaves out.
-  report = report_for(text + "\n")
-  if model.lines.is_empty() {
-    expect report.verdict == :failed(:no_events)
-  } else {
-    expect report.verdict is :replayed(from_file)
-      and from_file == replayed
-      and "{from_file}" == printed
-
-    // So do the same lines when they come before one that's refused.
-    ending = ["recessive 1408", "frame door 1 errors brake b@d\n{text}\n"][text.size % 2]
-    refused = report_for(text + "\n" + ending)
-    expect refused is Report { verdict: :failed(_), partial: some(partial), .. }
-      and partial.refused_line == model.lines.size + 1
-      and partial.timeline == replayed
-      and "{partial.timeline}" == printed
-  }
-
   model
 }
 
-test "any trace replays as the model says" (steps: Steps) { _ = expect_agreement(steps) }
+// How the file that's refused goes on after the model's lines.
+type RefusedLine = cut_off | bad
+
+// Expects the model's answer for its trace, by each way that a caller can get a timeline.
+fn expect_agreement(model: Model, refused: RefusedLine) {
+  timeline = confinement.replay_text(model.lines.join("\n"))
+  expect_as_modeled(timeline, model)
+  expect_printed_as_modeled(timeline, model)
+  expect_same_from_file(timeline, model.lines)
+  expect_same_before_refused_line(timeline, model.lines, refused)
+}
+
+fn expect_as_modeled(timeline: Timeline, model: Model) {
+  expect timeline.changes == model.changes
+  expect timeline.conflicts == model.conflicts
+  expect timeline.outages == model.outages()
+  expect timeline.nodes.keys() == model.nodes[..model.named].map(node => node.name)
+  for expected in model.nodes[..model.named] {
+    node = timeline.nodes[expected.name]
+    expect (node.transmit_errors, node.receive_errors) == (expected.transmit, expected.receive)
+    expect (node.recessive_runs, node.recessive_bits) == (expected.runs, expected.in_a_row)
+  }
+}
+
+fn expect_printed_as_modeled(timeline: Timeline, model: Model) {
+  printed = "{timeline}"
+  starts = model.starts_of_printed_lines()
+  expect printed.lines().size == starts.size
+  for at, line in printed.lines() { expect line.starts_with(starts[at]) }
+}
+
+fn expect_same_from_file(timeline: Timeline, lines: [Text]) {
+  verdict = report_for(lines.join("\n") + "\n").verdict
+  if lines.is_empty() {
+    expect verdict == :failed(:no_events)
+  } else {
+    expect verdict is :replayed(from_file) and is_same(from_file, timeline)
+  }
+}
+
+fn expect_same_before_refused_line(timeline: Timeline, lines: [Text], refused: RefusedLine) {
+  // Without an event there's no timeline to give.
+  if lines.is_empty() { return }
+  text = lines.join("\n") + "\n"
+
+  // Each would show if it counted. The first would bring every bus-off node back, and the second
+  // would add a node, and then the whole trace again.
+  ending = match refused {
+    :cut_off => "recessive 1408"
+    :bad => "frame door 1 errors brake b@d\n{text}"
+  }
+
+  report = report_for(text + ending)
+  expect report.verdict is :failed(_)
+  expect is_same(timeline_before(lines.size + 1, report), timeline)
+}
+
+// They're printed too, since `==` leaves out the order of the nodes.
+fn is_same(one: Timeline, other: Timeline) -> Bool { one == other and "{one}" == "{other}" }
+
+test "any trace replays as the model says" (steps: Steps, refused: RefusedLine) {
+  expect_agreement(model_after(steps), refused)
+}
 
 test "the model agrees on a trace that has every kind of change" {
-  model = expect_agreement([
+  model = model_after([
     :frames(130, :engine, Set.of([:dash])),
     :failed_sends(40, :engine),
     :broken_runs(60, 23, 0),
@@ -294,11 +322,12 @@ test "the model agrees on a trace that has every kind of change" {
     :recessive(1500),
   ])
 
+  expect_agreement(model, each(RefusedLine.all))
   expect Set.of(model.changes.map(change => (change.from, change.to))).size == 4
 }
 
 test "the model agrees on ties among many nodes that are named late and out of order" {
-  model = expect_agreement([
+  model = model_after([
     :failed_sends(32, :engine),
     :crowd(128, :dash),
     :failed_sends(32, :brake),
@@ -306,6 +335,7 @@ test "the model agrees on ties among many nodes that are named late and out of o
     :idle(1 << 56),
   ])
 
+  expect_agreement(model, each(RefusedLine.all))
   expect model.changes.count(change => change.line == 160) == bystanders.size
   expect model.changes.count(change => change.cause == :recovery(1408)) == 2
 }
@@ -316,7 +346,10 @@ type Few = Int where 1 <= it <= 16
 type Trouble = failed(Few, Name, Set<Name>) | good(Few, Name, Set<Name>) | idle(Stretch)
 type Troubles = List<Trouble> where it.size <= 40
 
-test "any troubled bus has the outages that the model says" (troubles: Troubles) {
+test "any troubled bus has the outages that the model says" (
+  troubles: Troubles,
+  refused: RefusedLine,
+) {
   steps = troubles.map(trouble => match trouble {
     :failed(count, sender, others) => Step.frames(count, sender, others.union(Set.of([sender])))
     :good(count, sender, others) => :frames(count, sender, others.filter(name => name != sender))
@@ -324,6 +357,7 @@ test "any troubled bus has the outages that the model says" (troubles: Troubles)
   })
 
   // Whatever climbs are left go on to bus-off, so that they're compared too.
-  model = expect_agreement(steps + Name.all.map(name => Step.failed_sends(32, name)))
+  model = model_after(steps + Name.all.map(name => Step.failed_sends(32, name)))
+  expect_agreement(model, refused)
   expect model.outages().size >= Name.all.size
 }
