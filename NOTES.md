@@ -15,17 +15,14 @@
 12. Given a folder, the demo exits with 0 only if it replayed at least one trace and refused none.
 
 ## Other rules
-- Every node starts each trace error-active, with both counters at zero. Traces don't affect each other.
-- A success comes off the counter for the node's part in the frame: transmit for the sender, and receive for the others.
 - The receive counter has no ceiling.
-- A conflict doesn't get a trace refused, and the other nodes count that frame as usual.
 - The conflicts of one frame are listed in the order that its line names them, so the sender's comes first. A printed timeline has them before that line's changes.
 - Two timelines are equal if their changes, conflicts, nodes and outages are. A climb that never reached bus-off is no part of one.
-- Capitals matter in a node's name and in an identifier. So `frame brake 1 errors Brake` is a success for brake and a receive error at a new node.
+- Capitals matter in an identifier, as they do in a node's name.
 - A name with a character that isn't allowed is reported for that, even if it also ends with `recessive` or `dominant`.
 - Any Unicode space parts two words, even a no-break space.
 - Line and paragraph separators, and marks that change the direction of text, are refused as control characters, even in a comment.
 - Byte order marks at the very start of a trace are ignored.
-- The limit on a file's line counts its line ending.
 - What can't be opened, because it's a folder, a pipe or denied, isn't being read, so it's never refused as changed.
 - A file whose size and time can't be looked at, before the read or after it, is refused as unreadable.
+- A symbolic link to a subfolder gets no report, just as the subfolder doesn't.
