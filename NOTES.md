@@ -20,7 +20,7 @@
 - Two timelines are equal if their changes, conflicts, nodes and outages are. A climb that never reached bus-off is no part of one.
 - Capitals matter in an identifier, as they do in a node's name.
 - A name with a character that isn't allowed is reported for that, even if it also ends with `recessive` or `dominant`.
-- Any Unicode space parts two words, even a no-break space.
+- Any Unicode space parts two words, even a no-break space. A zero-width space isn't one, so `errors` between two of those is part of a frame's content.
 - Line and paragraph separators, and marks that change the direction of text, are refused as control characters, even in a comment.
 - Byte order marks at the very start of a trace are ignored.
 - What can't be opened, because it's a folder, a pipe or denied, isn't being read, so it's never refused as changed.
